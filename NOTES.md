@@ -1,0 +1,15 @@
+# Notes
+
+## Open questions about the spec
+- **May a minimum be 0?** The spec doesn't say. It's refused, because a block that was trimmed to nothing would have no place left to grow back from.
+- **Is a list of size changes ever longer than one?** Not today. Blocks don't move and each keeps its minimum, so a newcomer can only reach into one tail, and a freed block has only one tail beside it. The calls return a list all the same, as the spec asks.
+- **Should a valuable newcomer trim more than its minimum needs?** It doesn't. The spec asks for the least loss, so a newcomer that has to trim often starts at its minimum.
+
+## Rules that must always hold
+1. My block never moves, and none of its bytes is in another block or outside the region.
+2. My block's size is always my minimum plus a whole number of my steps, and never more than I prefer.
+3. I never lose a byte that I've marked in use.
+4. Nobody is trimmed while a hole fits the newcomer's minimum.
+5. When somebody has to be trimmed, the least value is lost, and a newcomer is refused only if no trim can make room for it.
+6. My block grows back as soon as there's room behind it.
+7. I'm told of every change to my block's size, and a call that's refused changes nothing.

@@ -1,0 +1,3 @@
+// An allocator whose blocks have minimum and preferred sizes.
+
+pub module
