@@ -1,0 +1,61 @@
+// One block and the hole behind it. Only this module can change a block's size, and the claims on
+// Block hold for every block that the heap ever has.
+
+import ./request { Request, Terms }
+
+// `hole` is the number of free bytes between the block's end and whatever comes next.
+pub type Block {
+  pub readonly terms: Terms,
+  pub readonly offset: Int,
+  pub readonly size: Size,
+  pub readonly hole: Size,
+}
+  // The size is the minimum plus a whole number of steps, and no more than the owner prefers.
+  claim @terms.allows(@size)
+  // A block that wants another step never has room for it.
+  claim @size == @terms.largest or @hole < @terms.step
+  // A block never moves.
+  claim every method { @offset == old @offset and @terms == old @terms }
+
+// Puts a block at the start of some free room, and gives it as much of that as it wants.
+pub fn Block.new(terms: Terms, offset: Int, room: Size) -> Block {
+  require room >= terms.minimum
+  claim result.terms == terms and result.offset == offset and result.span() == room
+
+  size = terms.size_within(room)
+  Block { terms, offset, size, hole: room - size }
+}
+
+// A block that belongs to nobody and ends where the region starts, so that the first hole is behind
+// a block like all the others.
+pub fn Block.before_region(capacity: Size) -> Block {
+  claim result.end() == 0 and result.hole == capacity
+
+  terms = Terms.of(Request.fixed(1)) catch _ { panic("one byte is a valid request") }
+  Block { terms, offset: -1, size: 1, hole: capacity }
+}
+
+pub fn Block.end(self) -> Int { @offset + @size }
+
+// The distance to the next block, or to the region's end.
+pub fn Block.span(self) -> Int { @size + @hole }
+
+// Takes over the room of the next block, which has been freed, and grows into it.
+pub fn Block.absorb(edit self, room: Size) {
+  claim @span() == (old self).span() + room
+  claim @size >= old @size
+
+  @hole += room
+  if @size < @terms.largest and @hole >= @terms.step {
+    span = @size + @hole
+    @size = @terms.size_within(span)
+    @hole = span - @size
+  }
+}
+
+// Hands the hole to a newcomer, and returns its size.
+pub fn Block.give_up_hole(edit self) -> Size {
+  claim result == old @hole and @hole == 0 and @size == old @size
+
+  replace(edit @hole, 0)
+}
