@@ -1,3 +1,143 @@
 // An allocator whose blocks have minimum and preferred sizes.
+//
+// The heap hands out offsets into a region that the caller owns. It never sees the region's bytes,
+// so it can't move or copy them.
 
 pub module
+
+import ./internal/block { Block }
+import ./internal/holes { Holes }
+import ./internal/request { Terms }
+
+pub type Request = request.Request
+pub type BadRequest = request.BadRequest
+
+// Names a block until it's freed, and nothing after that. It can be a Map's key. Use it only with
+// the heap that it came from.
+pub type Handle { slot: Size, serial: Int }
+
+pub Handle is Equal
+
+// Where a block is in the region.
+pub data Extent { offset: Size, size: Size }
+
+// Tells a block's owner that its size has changed. Its offset hasn't.
+pub data Resize { handle: Handle, old_size: Size, new_size: Size }
+
+pub data Allocation { handle: Handle, offset: Size, size: Size }
+
+pub data NoRoom { minimum: Int }
+pub data UnknownBlock {}
+
+pub NoRoom is Shown {
+  fn text(self) -> Text { "there's no room for a block of {@minimum} bytes" }
+}
+
+pub UnknownBlock is Shown {
+  fn text(self) -> Text { "the block has been freed, or is from another heap" }
+}
+
+// The slots that are in use form a ring in the order of their offsets. Slot 0 closes the ring, and
+// holds the hole at the region's start. A slot that nobody owns has no serial number, written as 0.
+data Slot { block: Block, serial: Int, previous: Size, next: Size }
+
+pub type ElasticHeap {
+  pub readonly capacity: Size,
+  slots: List<Slot>,
+  vacant: List<Size>,
+  last_serial: Int,
+  holes: Holes,
+}
+
+// Makes a heap for a region of `capacity` bytes.
+pub fn ElasticHeap.new(capacity: Size) -> ElasticHeap {
+  var heap = ElasticHeap {
+    capacity,
+    slots: [Slot { block: Block.before_region(capacity), serial: 0, previous: 0, next: 0 }],
+    vacant: [],
+    last_serial: 0,
+    holes: Holes.new(capacity),
+  }
+
+  heap.reindex(0)
+  heap
+}
+
+// Places a block, at the largest size that any hole can give it.
+pub fn ElasticHeap.allocate(edit self, wanted: Request) -> Allocation fails BadRequest | NoRoom {
+  claim if fails { identical(self, old self) }
+
+  terms = Terms.of(wanted)
+  host = @hole_for(terms) else fail NoRoom { minimum: terms.minimum }
+  edit block = @slots[host].block
+  room = block.give_up_hole()
+  newcomer = Block.new(terms, block.end(), room)
+  handle = @insert_after(host, newcomer)
+  Allocation { handle, offset: newcomer.offset, size: newcomer.size }
+}
+
+// Frees a block, and returns the growth of the block before it, if that one can use the room.
+pub fn ElasticHeap.free(edit self, handle: Handle) -> List<Resize> fails UnknownBlock {
+  claim fails == not (old self).has(handle)
+  claim if fails { identical(self, old self) }
+
+  if not @has(handle) { fail UnknownBlock {} }
+  heir = @slots[handle.slot].previous
+  room = @slots[handle.slot].block.span()
+  @remove(handle.slot)
+
+  old_size = @slots[heir].block.size
+  @slots[heir].block.absorb(room)
+  @reindex(heir)
+  @changes_since(heir, old_size)
+}
+
+// Returns where a block is now, or none if it has been freed.
+pub fn ElasticHeap.get(self, handle: Handle) -> Extent? {
+  if not @has(handle) { return none }
+  block = @slots[handle.slot].block
+  Extent { offset: block.offset, size: block.size }
+}
+
+// Says whether a block is still allocated.
+pub fn ElasticHeap.has(self, handle: Handle) -> Bool {
+  @slots.get(handle.slot) is some(slot) and slot.serial == handle.serial
+}
+
+// Returns the slot whose hole a newcomer should have, or none if no hole fits its minimum.
+fn ElasticHeap.hole_for(self, terms: Terms) -> Size? {
+  largest = @holes.largest()
+  if largest < terms.minimum { return none }
+  @holes.fitting(terms.size_within(largest))
+}
+
+fn ElasticHeap.changes_since(self, slot: Size, old_size: Size) -> List<Resize> {
+  new_size = @slots[slot].block.size
+  if new_size == old_size { return [] }
+  [Resize { handle: Handle { slot, serial: @slots[slot].serial }, old_size, new_size }]
+}
+
+fn ElasticHeap.insert_after(edit self, previous: Size, block: Block) -> Handle {
+  @last_serial += 1
+  next = @slots[previous].next
+  filled = Slot { block, serial: @last_serial, previous, next }
+  slot = @vacant.pop() else @slots.size
+  if slot == @slots.size { @slots.push(filled) } else { @slots[slot] = filled }
+  @slots[previous].next = slot
+  @slots[next].previous = slot
+  @reindex(previous)
+  @reindex(slot)
+  Handle { slot, serial: @last_serial }
+}
+
+fn ElasticHeap.remove(edit self, slot: Size) {
+  Slot { previous, next, .. } = @slots[slot]
+  @slots[previous].next = next
+  @slots[next].previous = previous
+  @slots[slot].serial = 0
+  @vacant.push(slot)
+  @holes.set(slot, 0)
+}
+
+// This has to follow every change to a block.
+fn ElasticHeap.reindex(edit self, slot: Size) { @holes.set(slot, @slots[slot].block.hole) }
