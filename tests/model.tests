@@ -1,0 +1,128 @@
+// Runs the heap beside a plain model that's written from the spec, and shares no code with it.
+//
+// The model learns of offsets and sizes only from what the calls return, as an owner would. Where
+// the rules leave a choice, it checks that the heap's choice is a permitted one, and follows it.
+
+import elastic { ElasticHeap, Extent, Handle, NoRoom, Request, Resize, UnknownBlock }
+import random
+
+data Owner { handle: Handle, request: Request, offset: Int, size: Int }
+
+// The owners are in the order of their offsets.
+type World { heap: ElasticHeap, capacity: Int, owners: List<Owner> = [], freed: List<Handle> = [] }
+
+fn World.new(capacity: Size) -> World { World { heap: ElasticHeap.new(capacity), capacity } }
+
+// Where the block at this position starts, or the region's end if it's past the last block.
+fn World.start_of(self, at: Int) -> Int { @owners.get(at)?.offset else @capacity }
+
+fn World.holes(self) -> List<Int> {
+  var holes: List<Int> = [@start_of(0)]
+  for at, owner in @owners { holes.push(@start_of(at + 1) - owner.offset - owner.size) }
+  holes
+}
+
+fn size_in(request: Request, room: Int) -> Int {
+  var size = request.minimum
+  while size + request.step <= min(room, request.preferred) { size += request.step }
+  size
+}
+
+fn World.position_of(self, handle: Handle) -> Int {
+  @owners.find_where(owner => owner.handle == handle) else panic("nobody owns that block")
+}
+
+fn World.apply(edit self, changes: [Resize]) {
+  for change in changes {
+    at = @position_of(change.handle)
+    expect change.old_size == @owners[at].size and change.new_size != change.old_size
+    @owners[at].size = change.new_size
+  }
+}
+
+fn World.allocate(edit self, request: Request) {
+  holes = @holes().filter(hole => hole >= request.minimum)
+  if holes.is_empty() {
+    expect @heap.allocate(request) fails NoRoom { .. }
+    return
+  }
+
+  placed = @heap.allocate(request)
+  at = @owners.count(owner => owner.offset < placed.offset)
+  expect placed.size == holes.map(hole => size_in(request, hole)).max()
+  expect holes.filter(hole => hole >= placed.size).min() is some(tightest)
+    and @holes()[at] <= tightest + tightest / 8
+
+  expect not @freed.has(placed.handle) and @owners.all(owner => owner.handle != placed.handle)
+  owner = Owner { handle: placed.handle, request, offset: placed.offset, size: placed.size }
+  @owners.insert(at, owner)
+}
+
+fn World.free(edit self, at: Int) {
+  handle = @owners.remove(at).handle
+  changes = @heap.free(handle)
+  expect changes.all(change => change.new_size > change.old_size)
+  @apply(changes)
+  @freed.push(handle)
+}
+
+fn World.expect_rules(self) {
+  // No block overlaps another or leaves the region.
+  expect @holes().all(hole => hole >= 0)
+  for at, owner in @owners {
+    // Its owner knows where it is, and it's as many whole steps as it wants and has room for.
+    expect @heap.get(owner.handle) == Extent { offset: owner.offset, size: owner.size }
+    expect owner.size == size_in(owner.request, @start_of(at + 1) - owner.offset)
+  }
+}
+
+// The numbers are small, so that exact fits and ties are common.
+type Small = Int where 0 <= it <= 12
+data Wish { minimum: Small, spare: u8, step: Small, value: Small }
+
+// A u8 picks one of the blocks.
+type Step = allocate(Wish) | free(u8) | use_freed(u8)
+
+fn World.take_step(edit self, step: Step) {
+  match step {
+    :allocate(wish) => @allocate(Request {
+      minimum: wish.minimum + 1,
+      preferred: wish.minimum + 1 + wish.spare,
+      step: wish.step + 1,
+      value: wish.value,
+    })
+    :free(pick) => if not @owners.is_empty() { @free(Int(pick) % @owners.size) }
+    :use_freed(pick) => if not @freed.is_empty() {
+      handle = @freed[Int(pick) % @freed.size]
+      expect @heap.free(handle) fails UnknownBlock {}
+      expect @heap.get(handle) is none
+    }
+  }
+
+  @expect_rules()
+}
+
+test "a small heap keeps the rules through any calls" (capacity: u8, steps: List<Step>) {
+  var world = World.new(capacity)
+  for step in steps { world.take_step(step) }
+}
+
+test "a crowded heap keeps the rules through a long run" {
+  scale = each(4, 40, 1000)
+  var rng = random.new(scale), world = World.new(scale * 60)
+  for _ in 0..1500 {
+    if world.owners.is_empty() or rng.chance(0.55) {
+      minimum = rng.between(1, scale)
+      step = rng.between(1, scale)
+      preferred = minimum + rng.below(6 * step)
+      world.allocate(Request { minimum, preferred, step, value: rng.below(scale) })
+    } else {
+      world.free(rng.below(world.owners.size))
+    }
+
+    world.expect_rules()
+  }
+
+  while not world.owners.is_empty() { world.free(rng.below(world.owners.size)) }
+  world.allocate(Request.fixed(world.capacity))
+}
