@@ -24,7 +24,8 @@ pub data Extent { offset: Size, size: Size }
 // Tells a block's owner that its size has changed. Its offset hasn't.
 pub data Resize { handle: Handle, old_size: Size, new_size: Size }
 
-pub data Allocation { handle: Handle, offset: Size, size: Size }
+// A new block, and the trims that made room for it. Tell their owners before the block is used.
+pub data Allocation { handle: Handle, offset: Size, size: Size, changes: List<Resize> }
 
 pub data NoRoom { minimum: Int }
 pub data UnknownBlock {}
@@ -63,17 +64,22 @@ pub fn ElasticHeap.new(capacity: Size) -> ElasticHeap {
   heap
 }
 
-// Places a block, at the largest size that any hole can give it.
+// Places a block, at the largest size that any hole can give it. If no hole fits its minimum, this
+// trims just enough for that, wherever the least value is lost.
 pub fn ElasticHeap.allocate(edit self, wanted: Request) -> Allocation fails BadRequest | NoRoom {
   claim if fails { identical(self, old self) }
 
   terms = Terms.of(wanted)
-  host = @hole_for(terms) else fail NoRoom { minimum: terms.minimum }
+  found = @hole_for(terms) else @cheapest_tail(terms.minimum)
+  host = found else fail NoRoom { minimum: terms.minimum }
+
   edit block = @slots[host].block
-  room = block.give_up_hole()
+  old_size = block.size
+  room = block.make_room(terms.minimum)
   newcomer = Block.new(terms, block.end(), room)
   handle = @insert_after(host, newcomer)
-  Allocation { handle, offset: newcomer.offset, size: newcomer.size }
+  changes = @changes_since(host, old_size)
+  Allocation { handle, offset: newcomer.offset, size: newcomer.size, changes }
 }
 
 // Frees a block, and returns the growth of the block before it, if that one can use the room.
@@ -109,6 +115,18 @@ fn ElasticHeap.hole_for(self, terms: Terms) -> Size? {
   largest = @holes.largest()
   if largest < terms.minimum { return none }
   @holes.fitting(terms.size_within(largest))
+}
+
+// Returns the slot whose block can make room for `need` bytes at the least loss.
+fn ElasticHeap.cheapest_tail(self, need: Int) -> Size? {
+  var best: Size? = none, least = i128.max_value()
+  for at, slot in @slots {
+    if slot.serial != 0 and slot.block.tail().loss(need) is some(loss) and loss < least {
+      (best, least) = (at, loss)
+    }
+  }
+
+  best
 }
 
 fn ElasticHeap.changes_since(self, slot: Size, old_size: Size) -> List<Resize> {

@@ -2,6 +2,7 @@
 // Block hold for every block that the heap ever has.
 
 import ./request { Request, Terms }
+import ./tail { Tail }
 
 // `hole` is the number of free bytes between the block's end and whatever comes next.
 pub type Block {
@@ -53,9 +54,23 @@ pub fn Block.absorb(edit self, room: Size) {
   }
 }
 
-// Hands the hole to a newcomer, and returns its size.
-pub fn Block.give_up_hole(edit self) -> Size {
-  claim result == old @hole and @hole == 0 and @size == old @size
+// The largest newcomer that could be put behind this block.
+pub fn Block.reach(self) -> Int { @span() - @terms.minimum }
 
-  replace(edit @hole, 0)
+pub fn Block.tail(self) -> Tail {
+  Tail { hole: @hole, reach: @reach(), step: @terms.step, value: @terms.value }
+}
+
+// Trims until the hole has `need` bytes. Then hands the hole to a newcomer, and returns its size.
+pub fn Block.make_room(edit self, need: Int) -> Size {
+  require need <= @reach()
+  claim result >= need and @hole == 0 and @size + result == (old self).span()
+
+  // Nothing is trimmed if the hole is enough, and otherwise one step fewer wouldn't have been.
+  claim if need <= old @hole { @size == old @size } else { result - @terms.step < need }
+
+  span = @span()
+  if need > @hole { @size = @terms.size_within(span - need) }
+  @hole = 0
+  span - @size
 }

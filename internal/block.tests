@@ -17,8 +17,13 @@ test "a block grows once its hole has reached a whole step" {
   expect (block.offset, block.size, block.hole) == (100, 42, 92)
 }
 
-test "giving up the hole leaves the block as it was" {
+test "making room takes the hole first, and then the fewest steps" {
+  (need, room, size) = each((1, 4, 26), (4, 4, 26), (5, 12, 18), (12, 12, 18), (20, 20, 10))
   var block = sample(30)
-  expect block.give_up_hole() == 4
-  expect (block.size, block.hole) == (26, 0)
+  expect block.make_room(need) == room
+  expect (block.size, block.hole) == (size, 0)
+}
+
+test "a trim loses the value of each step that it takes" {
+  expect [5, 12, 13, 20, 21].map(need => sample(30).tail().loss(need)) == [3, 3, 6, 6, none]
 }

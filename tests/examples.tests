@@ -52,3 +52,52 @@ test "a request that's too large or makes no sense is refused" {
   expect heap.allocate(Request.fixed(Int.max_value())) fails NoRoom { .. }
   expect heap.allocate(Request.fixed(0)) fails :minimum_below_one
 }
+
+test "the cheapest tail is trimmed for a newcomer, and grows back when it leaves" {
+  var heap = ElasticHeap.new(100)
+  _ = heap.allocate(stretchy(10, 50, 10, value: 9))
+  cheap = heap.allocate(stretchy(10, 50, 10, value: 2)).handle
+  newcomer = heap.allocate(stretchy(15, 90, 5, value: 100))
+  expect newcomer.changes == [Resize { handle: cheap, old_size: 50, new_size: 30 }]
+  expect (newcomer.offset, newcomer.size) == (80, 20)
+  expect heap.free(newcomer.handle) == [Resize { handle: cheap, old_size: 30, new_size: 50 }]
+}
+
+test "the loss is counted over all the steps that a trim takes" {
+  var heap = ElasticHeap.new(82)
+  fine = heap.allocate(stretchy(1, 41, 1, value: 1)).handle
+  coarse = heap.allocate(stretchy(1, 41, 40, value: 10)).handle
+  (need, trimmed) = each((9, fine), (11, coarse))
+  expect heap.allocate(Request.fixed(need)).changes[0].handle == trimmed
+}
+
+test "a hole behind a tail makes it cheaper to trim" {
+  var heap = ElasticHeap.new(89)
+  _ = heap.allocate(stretchy(10, 40, 10, value: 2))
+  last = heap.allocate(stretchy(10, 40, 10, value: 3)).handle
+  changes = heap.allocate(Request.fixed(19)).changes
+  expect changes == [Resize { handle: last, old_size: 40, new_size: 30 }]
+}
+
+test "nobody is trimmed while a hole fits the minimum, however little a tail is worth" {
+  var heap = ElasticHeap.new(100)
+  _ = heap.allocate(stretchy(10, 90, 10, value: 0))
+  newcomer = heap.allocate(stretchy(10, 90, 10, value: 1000))
+  expect newcomer.changes == [] and newcomer.size == 10
+}
+
+test "tails that only add up to the minimum can't help, and aren't trimmed" {
+  var heap = ElasticHeap.new(100)
+  blocks = [50, 50].map(size => heap.allocate(stretchy(10, size, 10)).handle)
+  expect heap.allocate(Request.fixed(41)) fails NoRoom { minimum: 41 }
+  expect blocks.all(handle => heap.get(handle)?.size == 50)
+}
+
+test "losses are compared exactly in the largest region" {
+  half = 1 << 55
+  var heap = ElasticHeap.new(2 * half)
+  _ = heap.allocate(stretchy(1, half, 1, value: Int.max_value()))
+  cheaper = heap.allocate(stretchy(1, Int.max_value(), 1, value: Int.max_value() - 1)).handle
+  changes = heap.allocate(Request.fixed(half - 1)).changes
+  expect changes == [Resize { handle: cheaper, old_size: half, new_size: 1 }]
+}

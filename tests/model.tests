@@ -40,14 +40,49 @@ fn World.apply(edit self, changes: [Resize]) {
   }
 }
 
+// Takes steps off a block one at a time until `need` bytes fit behind it. Returns the size that's
+// left and the value that's lost.
+fn World.trim_of(self, at: Int, need: Int) -> (Int, Int)? {
+  owner = @owners[at]
+  var size = owner.size, loss = 0
+  while @start_of(at + 1) - owner.offset - size < need {
+    size -= owner.request.step
+    loss += owner.request.value
+    if size < owner.request.minimum { return none }
+  }
+
+  (size, loss)
+}
+
+fn World.least_loss(self, need: Int) -> Int? {
+  var losses = List<Int>()
+  for at in 0..@owners.size {
+    if @trim_of(at, need) is some((_, loss)) { losses.push(loss) }
+  }
+
+  losses.min()
+}
+
 fn World.allocate(edit self, request: Request) {
-  holes = @holes().filter(hole => hole >= request.minimum)
-  if holes.is_empty() {
+  has_hole = @holes().any(hole => hole >= request.minimum)
+  least_loss = @least_loss(request.minimum)
+  if not has_hole and least_loss is none {
     expect @heap.allocate(request) fails NoRoom { .. }
     return
   }
 
   placed = @heap.allocate(request)
+  if has_hole {
+    expect placed.changes == []
+  } else {
+    expect placed.changes is [change]
+      and @trim_of(@position_of(change.handle), request.minimum) is some((size, loss))
+      and change.new_size == size
+      and loss == least_loss
+  }
+
+  @apply(placed.changes)
+  holes = @holes().filter(hole => hole >= request.minimum)
   at = @owners.count(owner => owner.offset < placed.offset)
   expect placed.size == holes.map(hole => size_in(request, hole)).max()
   expect holes.filter(hole => hole >= placed.size).min() is some(tightest)
