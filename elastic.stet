@@ -18,8 +18,8 @@ pub type Handle { slot: Size, serial: Int }
 
 pub Handle is Equal
 
-// Where a block is in the region.
-pub data Extent { offset: Size, size: Size }
+// Where a block is in the region, and how many of its first bytes are marked in use.
+pub data Extent { offset: Size, size: Size, in_use: Size }
 
 // Tells a block's owner that its size has changed. Its offset hasn't.
 pub data Resize { handle: Handle, old_size: Size, new_size: Size }
@@ -29,6 +29,7 @@ pub data Allocation { handle: Handle, offset: Size, size: Size, changes: List<Re
 
 pub data NoRoom { minimum: Int }
 pub data UnknownBlock {}
+pub data OutsideBlock { bytes: Int, size: Size }
 
 pub NoRoom is Shown {
   fn text(self) -> Text { "there's no room for a block of {@minimum} bytes" }
@@ -36,6 +37,10 @@ pub NoRoom is Shown {
 
 pub UnknownBlock is Shown {
   fn text(self) -> Text { "the block has been freed, or is from another heap" }
+}
+
+pub OutsideBlock is Shown {
+  fn text(self) -> Text { "can't mark {@bytes} bytes in a block of {@size}" }
 }
 
 // The slots that are in use form a ring in the order of their offsets. Slot 0 closes the ring, and
@@ -98,11 +103,23 @@ pub fn ElasticHeap.free(edit self, handle: Handle) -> List<Resize> fails Unknown
   @changes_since(heir, old_size)
 }
 
+// Marks a block's first `bytes` bytes as in use, in place of any earlier mark, so that no trim
+// takes them. Call it before you write there: it fails if the block has become smaller than that.
+pub fn ElasticHeap.mark_in_use(edit self, handle: Handle, bytes: Int)
+    fails UnknownBlock | OutsideBlock {
+  claim if fails { identical(self, old self) }
+
+  if not @has(handle) { fail UnknownBlock {} }
+  edit block = @slots[handle.slot].block
+  if not 0 <= bytes <= block.size { fail OutsideBlock { bytes, size: block.size } }
+  block.mark_in_use(bytes)
+}
+
 // Returns where a block is now, or none if it has been freed.
 pub fn ElasticHeap.get(self, handle: Handle) -> Extent? {
   if not @has(handle) { return none }
   block = @slots[handle.slot].block
-  Extent { offset: block.offset, size: block.size }
+  Extent { offset: block.offset, size: block.size, in_use: block.in_use }
 }
 
 // Says whether a block is still allocated.

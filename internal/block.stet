@@ -4,15 +4,22 @@
 import ./request { Request, Terms }
 import ./tail { Tail }
 
-// `hole` is the number of free bytes between the block's end and whatever comes next.
+// `hole` is the number of free bytes between the block's end and whatever comes next. The owner
+// has marked the first `in_use` bytes, and `floor` is the smallest size that would keep them.
 pub type Block {
   pub readonly terms: Terms,
   pub readonly offset: Int,
   pub readonly size: Size,
   pub readonly hole: Size,
+  pub readonly in_use: Size,
+  floor: Int,
 }
   // The size is the minimum plus a whole number of steps, and no more than the owner prefers.
   claim @terms.allows(@size)
+  // The marked bytes are inside the block, and nothing but the owner's call changes the mark.
+  claim @in_use <= @floor <= @size and @terms.allows(@floor)
+  claim @floor == @terms.minimum or @floor - @terms.step < @in_use
+  claim every method except [mark_in_use] { @in_use == old @in_use }
   // A block that wants another step never has room for it.
   claim @size == @terms.largest or @hole < @terms.step
   // A block never moves.
@@ -24,7 +31,7 @@ pub fn Block.new(terms: Terms, offset: Int, room: Size) -> Block {
   claim result.terms == terms and result.offset == offset and result.span() == room
 
   size = terms.size_within(room)
-  Block { terms, offset, size, hole: room - size }
+  Block { terms, offset, size, hole: room - size, in_use: 0, floor: terms.minimum }
 }
 
 // A block that belongs to nobody and ends where the region starts, so that the first hole is behind
@@ -33,13 +40,21 @@ pub fn Block.before_region(capacity: Size) -> Block {
   claim result.end() == 0 and result.hole == capacity
 
   terms = Terms.of(Request.fixed(1)) catch _ { panic("one byte is a valid request") }
-  Block { terms, offset: -1, size: 1, hole: capacity }
+  Block { terms, offset: -1, size: 1, hole: capacity, in_use: 0, floor: 1 }
 }
 
 pub fn Block.end(self) -> Int { @offset + @size }
 
 // The distance to the next block, or to the region's end.
 pub fn Block.span(self) -> Int { @size + @hole }
+
+pub fn Block.mark_in_use(edit self, bytes: Size) {
+  require bytes <= @size
+  claim @in_use == bytes and @size == old @size and @hole == old @hole
+
+  @in_use = bytes
+  @floor = @terms.size_holding(bytes)
+}
 
 // Takes over the room of the next block, which has been freed, and grows into it.
 pub fn Block.absorb(edit self, room: Size) {
@@ -55,7 +70,7 @@ pub fn Block.absorb(edit self, room: Size) {
 }
 
 // The largest newcomer that could be put behind this block.
-pub fn Block.reach(self) -> Int { @span() - @terms.minimum }
+pub fn Block.reach(self) -> Int { @span() - @floor }
 
 pub fn Block.tail(self) -> Tail {
   Tail { hole: @hole, reach: @reach(), step: @terms.step, value: @terms.value }

@@ -27,3 +27,10 @@ test "making room takes the hole first, and then the fewest steps" {
 test "a trim loses the value of each step that it takes" {
   expect [5, 12, 13, 20, 21].map(need => sample(30).tail().loss(need)) == [3, 3, 6, 6, none]
 }
+
+test "a mark keeps the whole step that it ends in" {
+  (marked, reach) = each((0, 20), (10, 20), (11, 12), (18, 12), (19, 4), (26, 4))
+  var block = sample(30)
+  block.mark_in_use(marked)
+  expect block.reach() == reach
+}

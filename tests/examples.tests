@@ -1,4 +1,4 @@
-import elastic { ElasticHeap, Extent, NoRoom, Request, Resize, UnknownBlock }
+import elastic { ElasticHeap, Extent, NoRoom, OutsideBlock, Request, Resize, UnknownBlock }
 
 fn stretchy(minimum: Int, preferred: Int, step: Int, value: Int = 1) -> Request {
   Request { minimum, preferred, step, value }
@@ -26,7 +26,7 @@ test "a block grows into the room that its neighbor leaves" {
   expect heap.free(gone) == []
   cramped = heap.allocate(stretchy(10, 85, 10)).handle
   expect heap.free(neighbor) == [Resize { handle: cramped, old_size: 30, new_size: 80 }]
-  expect heap.get(cramped) == Extent { offset: 0, size: 80 }
+  expect heap.get(cramped) == Extent { offset: 0, size: 80, in_use: 0 }
 }
 
 test "freed blocks merge into one hole" {
@@ -43,6 +43,7 @@ test "a freed block's handle doesn't name the block that replaces it" {
   expect heap.free(stale) fails UnknownBlock {}
   fresh = heap.allocate(Request.fixed(10)).handle
   expect heap.free(stale) fails UnknownBlock {}
+  expect heap.mark_in_use(stale, 1) fails UnknownBlock {}
   expect heap.get(stale) is none and heap.get(fresh) is not none
 }
 
@@ -100,4 +101,30 @@ test "losses are compared exactly in the largest region" {
   cheaper = heap.allocate(stretchy(1, Int.max_value(), 1, value: Int.max_value() - 1)).handle
   changes = heap.allocate(Request.fixed(half - 1)).changes
   expect changes == [Resize { handle: cheaper, old_size: half, new_size: 1 }]
+}
+
+test "bytes that are in use send the trim to a dearer tail" {
+  var heap = ElasticHeap.new(100)
+  dear = heap.allocate(stretchy(10, 50, 10, value: 9)).handle
+  cheap = heap.allocate(stretchy(10, 50, 10, value: 2)).handle
+  (marked, trimmed) = each((30, cheap), (31, dear))
+  heap.mark_in_use(cheap, marked)
+  expect heap.allocate(Request.fixed(20)).changes[0].handle == trimmed
+}
+
+test "a full block can be trimmed again once its mark is lowered" {
+  var heap = ElasticHeap.new(50)
+  full = heap.allocate(stretchy(10, 50, 10)).handle
+  heap.mark_in_use(full, 50)
+  expect heap.allocate(Request.fixed(1)) fails NoRoom { .. }
+  heap.mark_in_use(full, 40)
+  expect heap.allocate(Request.fixed(1)).offset == 40
+}
+
+test "an owner who missed a trim can't mark the bytes that it lost" {
+  var heap = ElasticHeap.new(50)
+  trimmed = heap.allocate(stretchy(10, 50, 10)).handle
+  _ = heap.allocate(Request.fixed(10))
+  expect heap.mark_in_use(trimmed, 41) fails OutsideBlock { bytes: 41, size: 40 }
+  expect heap.mark_in_use(trimmed, -1) fails OutsideBlock { bytes: -1, size: 40 }
 }

@@ -3,10 +3,10 @@
 // The model learns of offsets and sizes only from what the calls return, as an owner would. Where
 // the rules leave a choice, it checks that the heap's choice is a permitted one, and follows it.
 
-import elastic { ElasticHeap, Extent, Handle, NoRoom, Request, Resize, UnknownBlock }
+import elastic { ElasticHeap, Extent, Handle, NoRoom, OutsideBlock, Request, Resize, UnknownBlock }
 import random
 
-data Owner { handle: Handle, request: Request, offset: Int, size: Int }
+data Owner { handle: Handle, request: Request, offset: Int, size: Int, in_use: Int = 0 }
 
 // The owners are in the order of their offsets.
 type World { heap: ElasticHeap, capacity: Int, owners: List<Owner> = [], freed: List<Handle> = [] }
@@ -48,7 +48,7 @@ fn World.trim_of(self, at: Int, need: Int) -> (Int, Int)? {
   while @start_of(at + 1) - owner.offset - size < need {
     size -= owner.request.step
     loss += owner.request.value
-    if size < owner.request.minimum { return none }
+    if size < owner.request.minimum or size < owner.in_use { return none }
   }
 
   (size, loss)
@@ -101,13 +101,24 @@ fn World.free(edit self, at: Int) {
   @freed.push(handle)
 }
 
+fn World.mark(edit self, at: Int, bytes: Int) {
+  if bytes > @owners[at].size {
+    expect @heap.mark_in_use(@owners[at].handle, bytes) fails OutsideBlock { .. }
+  } else {
+    @heap.mark_in_use(@owners[at].handle, bytes)
+    @owners[at].in_use = bytes
+  }
+}
+
 fn World.expect_rules(self) {
   // No block overlaps another or leaves the region.
   expect @holes().all(hole => hole >= 0)
   for at, owner in @owners {
     // Its owner knows where it is, and it's as many whole steps as it wants and has room for.
-    expect @heap.get(owner.handle) == Extent { offset: owner.offset, size: owner.size }
-    expect owner.size == size_in(owner.request, @start_of(at + 1) - owner.offset)
+    Owner { handle, request, offset, size, in_use } = owner
+    expect @heap.get(handle) == Extent { offset, size, in_use }
+    expect size == size_in(request, @start_of(at + 1) - offset)
+    expect in_use <= size
   }
 }
 
@@ -116,7 +127,7 @@ type Small = Int where 0 <= it <= 12
 data Wish { minimum: Small, spare: u8, step: Small, value: Small }
 
 // A u8 picks one of the blocks.
-type Step = allocate(Wish) | free(u8) | use_freed(u8)
+type Step = allocate(Wish) | free(u8) | mark(u8, u8) | use_freed(u8)
 
 fn World.take_step(edit self, step: Step) {
   match step {
@@ -127,9 +138,11 @@ fn World.take_step(edit self, step: Step) {
       value: wish.value,
     })
     :free(pick) => if not @owners.is_empty() { @free(Int(pick) % @owners.size) }
+    :mark(pick, bytes) => if not @owners.is_empty() { @mark(Int(pick) % @owners.size, bytes) }
     :use_freed(pick) => if not @freed.is_empty() {
       handle = @freed[Int(pick) % @freed.size]
       expect @heap.free(handle) fails UnknownBlock {}
+      expect @heap.mark_in_use(handle, 0) fails UnknownBlock {}
       expect @heap.get(handle) is none
     }
   }
@@ -146,11 +159,14 @@ test "a crowded heap keeps the rules through a long run" {
   scale = each(4, 40, 1000)
   var rng = random.new(scale), world = World.new(scale * 60)
   for _ in 0..1500 {
-    if world.owners.is_empty() or rng.chance(0.55) {
+    if world.owners.is_empty() or rng.chance(0.5) {
       minimum = rng.between(1, scale)
       step = rng.between(1, scale)
       preferred = minimum + rng.below(6 * step)
       world.allocate(Request { minimum, preferred, step, value: rng.below(scale) })
+    } else if rng.chance(0.3) {
+      at = rng.below(world.owners.size)
+      world.mark(at, rng.between(0, world.owners[at].size + 1))
     } else {
       world.free(rng.below(world.owners.size))
     }
