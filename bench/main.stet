@@ -1,0 +1,75 @@
+// Times the heap as its blocks come and go. The arguments are the numbers of blocks to try.
+//
+// A round frees a random block, allocates another and marks some of it.
+
+import elastic { ElasticHeap, Handle, Request }
+import random { Rng }
+
+const rounds = 200_000
+
+// `player` has three kinds of buffer, and in `varied` hardly any two requests are alike.
+type Mix = player | varied
+
+table Pressure | percent_of_preferred: Int {
+  roomy        | 200
+  crowded      | 60
+  starved      | 30
+}
+
+// Small numbers are as likely as large ones.
+fn any_magnitude(edit rng: Rng, bits: Int) -> Int { rng.between(1, 2 << rng.below(bits)) }
+
+fn Mix.draw(self, edit rng: Rng) -> Request {
+  (minimum, step, value) = match self {
+    :player => [(1 << 20, 1 << 18, 40), (1 << 14, 1 << 12, 3), (1 << 17, 1 << 16, 5)][rng.below(3)]
+    :varied => (any_magnitude(edit rng, 16), any_magnitude(edit rng, 14), rng.between(1, 1000))
+  }
+
+  Request { minimum, preferred: minimum + rng.below(32) * step, step, value }
+}
+
+type Run { heap: ElasticHeap, handles: List<Handle?>, trims: Int = 0, refusals: Int = 0 }
+
+fn Run.replace_block(edit self, at: Size, request: Request) {
+  if @handles[at].take() is some(handle) { _ = @heap.free(handle) }
+  placed = @heap.allocate(request) catch elastic.NoRoom(_) {
+    @refusals += 1
+    return
+  }
+
+  @heap.mark_in_use(placed.handle, placed.size / 4)
+  @handles[at] = placed.handle
+  @trims += placed.changes.size
+}
+
+fn measure(mix: Mix, pressure: Pressure, blocks: Size) -> Text {
+  var rng = random.new(1)
+  requests = List.filled_by(blocks, _ => mix.draw(edit rng))
+  turnover = List.filled_by(rounds, _ => (rng.below(blocks), mix.draw(edit rng)))
+  capacity = requests.sum(request => request.preferred) * pressure.percent_of_preferred / 100
+  var run = Run { heap: ElasticHeap.new(capacity), handles: List.filled(blocks, none) }
+  for at, request in requests { run.replace_block(at, request) }
+
+  (run.trims, run.refusals) = (0, 0)
+  start = Clock.monotonic()
+  for (at, request) in turnover { run.replace_block(at, request) }
+  nanoseconds = (Clock.monotonic() - start).micros() * 1000 / rounds
+  "{nanoseconds} ns a round, {run.trims * 100 / rounds}% trim, {run.refusals * 100 / rounds}% refused"
+}
+
+fn main() -> u8 {
+  for argument in Env.args() {
+    if argument.to_int() is some(blocks) and blocks >= 1 {
+      for mix in Mix.all {
+        for pressure in Pressure.all {
+          Console.print("{blocks} blocks, {mix}, {pressure}: {measure(mix, pressure, blocks)}")
+        }
+      }
+    } else {
+      Log.line("each argument must be a number of blocks")
+      return 2
+    }
+  }
+
+  0
+}
