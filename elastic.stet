@@ -5,9 +5,12 @@
 
 pub module
 
+import bitset { BitSet }
 import ./internal/block { Block }
 import ./internal/holes { Holes }
 import ./internal/request { Terms }
+import ./internal/tail { Tail }
+import ./internal/tails { Tails }
 
 pub type Request = request.Request
 pub type BadRequest = request.BadRequest
@@ -47,22 +50,44 @@ pub OutsideBlock is Shown {
 // holds the hole at the region's start. A slot that nobody owns has no serial number, written as 0.
 data Slot { block: Block, serial: Int, previous: Size, next: Size }
 
+fn Slot.tail(self) -> Tail? {
+  if @serial == 0 { none } else { @block.tail() }
+}
+
 pub type ElasticHeap {
   pub readonly capacity: Size,
   slots: List<Slot>,
   vacant: List<Size>,
   last_serial: Int,
   holes: Holes,
+  scan_limit: Size,
+  // Only a trim in a large heap reads `tails`, so that's when it's brought up to date. It has seen
+  // the first `slots_seen` slots, and `stale` lists those of them that have changed since.
+  tails: Tails,
+  slots_seen: Size,
+  stale: List<Size>,
+  is_stale: BitSet,
 }
 
 // Makes a heap for a region of `capacity` bytes.
 pub fn ElasticHeap.new(capacity: Size) -> ElasticHeap {
+  // In bench/, an index of the tails starts to pay for its upkeep at about a thousand blocks.
+  ElasticHeap.with_scan_limit(capacity, 1000)
+}
+
+// The heap looks at every tail for a trim, until it has had more than `scan_limit` slots.
+fn ElasticHeap.with_scan_limit(capacity: Size, scan_limit: Size) -> ElasticHeap {
   var heap = ElasticHeap {
     capacity,
     slots: [Slot { block: Block.before_region(capacity), serial: 0, previous: 0, next: 0 }],
     vacant: [],
     last_serial: 0,
     holes: Holes.new(capacity),
+    scan_limit,
+    tails: Tails.new(),
+    slots_seen: 0,
+    stale: [],
+    is_stale: BitSet.new(),
   }
 
   heap.reindex(0)
@@ -72,7 +97,7 @@ pub fn ElasticHeap.new(capacity: Size) -> ElasticHeap {
 // Places a block, at the largest size that any hole can give it. If no hole fits its minimum, this
 // trims just enough for that, wherever the least value is lost.
 pub fn ElasticHeap.allocate(edit self, wanted: Request) -> Allocation fails BadRequest | NoRoom {
-  claim if fails { identical(self, old self) }
+  claim if fails { identical(@slots, old @slots) }
 
   terms = Terms.of(wanted)
   found = @hole_for(terms) else @cheapest_tail(terms.minimum)
@@ -113,6 +138,7 @@ pub fn ElasticHeap.mark_in_use(edit self, handle: Handle, bytes: Int)
   edit block = @slots[handle.slot].block
   if not 0 <= bytes <= block.size { fail OutsideBlock { bytes, size: block.size } }
   block.mark_in_use(bytes)
+  @note_stale_tail(handle.slot)
 }
 
 // Returns where a block is now, or none if it has been freed.
@@ -135,15 +161,30 @@ fn ElasticHeap.hole_for(self, terms: Terms) -> Size? {
 }
 
 // Returns the slot whose block can make room for `need` bytes at the least loss.
-fn ElasticHeap.cheapest_tail(self, need: Int) -> Size? {
+fn ElasticHeap.cheapest_tail(edit self, need: Int) -> Size? {
+  if @slots.size <= @scan_limit { return @scan_tails(need) }
+  @refresh_tails()
+  @tails.cheapest(need)
+}
+
+fn ElasticHeap.scan_tails(self, need: Int) -> Size? {
   var best: Size? = none, least = i128.max_value()
   for at, slot in @slots {
-    if slot.serial != 0 and slot.block.tail().loss(need) is some(loss) and loss < least {
-      (best, least) = (at, loss)
-    }
+    if slot.tail()?.loss(need) is some(loss) and loss < least { (best, least) = (at, loss) }
   }
 
   best
+}
+
+fn ElasticHeap.refresh_tails(edit self) {
+  for slot in @stale {
+    @tails.set(slot, @slots[slot].tail())
+    @is_stale.remove(slot)
+  }
+
+  for slot in @slots_seen..@slots.size { @tails.set(slot, @slots[slot].tail()) }
+  @stale.clear()
+  @slots_seen = @slots.size
 }
 
 fn ElasticHeap.changes_since(self, slot: Size, old_size: Size) -> List<Resize> {
@@ -172,7 +213,15 @@ fn ElasticHeap.remove(edit self, slot: Size) {
   @slots[slot].serial = 0
   @vacant.push(slot)
   @holes.set(slot, 0)
+  @note_stale_tail(slot)
 }
 
-// This has to follow every change to a block.
-fn ElasticHeap.reindex(edit self, slot: Size) { @holes.set(slot, @slots[slot].block.hole) }
+// This has to follow every change to a block's size or hole.
+fn ElasticHeap.reindex(edit self, slot: Size) {
+  @holes.set(slot, @slots[slot].block.hole)
+  @note_stale_tail(slot)
+}
+
+fn ElasticHeap.note_stale_tail(edit self, slot: Size) {
+  if slot < @slots_seen and @is_stale.add(slot) { @stale.push(slot) }
+}

@@ -3,7 +3,6 @@
 // The model learns of offsets and sizes only from what the calls return, as an owner would. Where
 // the rules leave a choice, it checks that the heap's choice is a permitted one, and follows it.
 
-import elastic { ElasticHeap, Extent, Handle, NoRoom, OutsideBlock, Request, Resize, UnknownBlock }
 import random
 
 data Owner { handle: Handle, request: Request, offset: Int, size: Int, in_use: Int = 0 }
@@ -11,7 +10,9 @@ data Owner { handle: Handle, request: Request, offset: Int, size: Int, in_use: I
 // The owners are in the order of their offsets.
 type World { heap: ElasticHeap, capacity: Int, owners: List<Owner> = [], freed: List<Handle> = [] }
 
-fn World.new(capacity: Size) -> World { World { heap: ElasticHeap.new(capacity), capacity } }
+fn World.new(capacity: Size, scan_limit: Size) -> World {
+  World { heap: ElasticHeap.with_scan_limit(capacity, scan_limit), capacity }
+}
 
 // Where the block at this position starts, or the region's end if it's past the last block.
 fn World.start_of(self, at: Int) -> Int { @owners.get(at)?.offset else @capacity }
@@ -150,14 +151,18 @@ fn World.take_step(edit self, step: Step) {
   @expect_rules()
 }
 
-test "a small heap keeps the rules through any calls" (capacity: u8, steps: List<Step>) {
-  var world = World.new(capacity)
+test "a small heap keeps the rules through any calls" (
+  capacity: u8,
+  scan_limit: Small,
+  steps: List<Step>,
+) {
+  var world = World.new(capacity, scan_limit)
   for step in steps { world.take_step(step) }
 }
 
 test "a crowded heap keeps the rules through a long run" {
   scale = each(4, 40, 1000)
-  var rng = random.new(scale), world = World.new(scale * 60)
+  var rng = random.new(scale), world = World.new(scale * 60, scan_limit: each(0, 30, 1000))
   for _ in 0..1500 {
     if world.owners.is_empty() or rng.chance(0.5) {
       minimum = rng.between(1, scale)
