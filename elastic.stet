@@ -39,7 +39,7 @@ pub NoRoom is Shown {
 }
 
 pub UnknownBlock is Shown {
-  fn text(self) -> Text { "the block has been freed, or is from another heap" }
+  fn text(self) -> Text { "the handle doesn't name a block in this heap" }
 }
 
 pub OutsideBlock is Shown {
@@ -54,7 +54,8 @@ fn Slot.tail(self) -> Tail? {
   if @serial == 0 { none } else { @block.tail() }
 }
 
-pub type ElasticHeap {
+// It's unique because a copy would hand out the same bytes again.
+pub unique type ElasticHeap {
   pub readonly capacity: Size,
   slots: List<Slot>,
   vacant: List<Size>,
@@ -98,6 +99,20 @@ fn ElasticHeap.with_scan_limit(capacity: Size, scan_limit: Size) -> ElasticHeap 
 // trims just enough for that, wherever the least value is lost.
 pub fn ElasticHeap.allocate(edit self, wanted: Request) -> Allocation fails BadRequest | NoRoom {
   claim if fails { identical(@slots, old @slots) }
+  claim if succeeds {
+    wanted.minimum <= result.size <= wanted.preferred
+      and (result.size - wanted.minimum) % wanted.step == 0
+  }
+
+  // Nobody is told to give up bytes that they had marked, or any of their minimum.
+  claim if succeeds {
+    every change in result.changes {
+      (old @slots).get(change.handle.slot) is some(slot)
+        and change.old_size == slot.block.size > change.new_size
+        and change.new_size >= slot.block.in_use
+        and slot.block.terms.allows(change.new_size)
+    }
+  }
 
   terms = Terms.of(wanted)
   found = @hole_for(terms) else @cheapest_tail(terms.minimum)
@@ -107,8 +122,8 @@ pub fn ElasticHeap.allocate(edit self, wanted: Request) -> Allocation fails BadR
   old_size = block.size
   room = block.make_room(terms.minimum)
   newcomer = Block.new(terms, block.end(), room)
-  handle = @insert_after(host, newcomer)
   changes = @changes_since(host, old_size)
+  handle = @insert_after(host, newcomer)
   Allocation { handle, offset: newcomer.offset, size: newcomer.size, changes }
 }
 
@@ -116,6 +131,9 @@ pub fn ElasticHeap.allocate(edit self, wanted: Request) -> Allocation fails BadR
 pub fn ElasticHeap.free(edit self, handle: Handle) -> List<Resize> fails UnknownBlock {
   claim fails == not (old self).has(handle)
   claim if fails { identical(self, old self) }
+  claim if succeeds {
+    every change in result { change.new_size > change.old_size }
+  }
 
   if not @has(handle) { fail UnknownBlock {} }
   heir = @slots[handle.slot].previous
@@ -132,7 +150,8 @@ pub fn ElasticHeap.free(edit self, handle: Handle) -> List<Resize> fails Unknown
 // takes them. Call it before you write there: it fails if the block has become smaller than that.
 pub fn ElasticHeap.mark_in_use(edit self, handle: Handle, bytes: Int)
     fails UnknownBlock | OutsideBlock {
-  claim if fails { identical(self, old self) }
+  claim succeeds == ((old self).has(handle) and 0 <= bytes <= old @slots[handle.slot].block.size)
+  claim if succeeds { @slots[handle.slot].block.in_use == bytes } else { identical(self, old self) }
 
   if not @has(handle) { fail UnknownBlock {} }
   edit block = @slots[handle.slot].block

@@ -46,7 +46,11 @@ fn bound_at(nodes: [Node], at: Size, need: Int) -> i128 {
   nodes.get(at)?.bound.loss(need) else i128.max_value()
 }
 
+// allow(deep-input): `at` doubles with each call, so the depth is at most 56.
 fn search(nodes: [Node], at: Size, need: Int, edit best: Choice) {
+  claim terminates
+  decreases nodes.size - at
+
   if nodes[at].tail.loss(need) is some(loss) and loss < best.loss {
     best = Choice { slot: nodes[at].slot, loss }
   }
