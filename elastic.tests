@@ -182,3 +182,11 @@ test "a crowded heap keeps the rules through a long run" {
   while not world.owners.is_empty() { world.free(rng.below(world.owners.size)) }
   world.allocate(Request.fixed(world.capacity))
 }
+
+test "a steady turnover of blocks needs no more bookkeeping" {
+  var heap = ElasticHeap.with_scan_limit(100, 0)
+  _ = heap.allocate(Request { minimum: 10, preferred: 100, step: 1, value: 1 })
+  _ = heap.allocate(Request.fixed(50))
+  for _ in 0..1000 { _ = heap.free(heap.allocate(Request.fixed(5)).handle) }
+  expect heap.slots.size == 4 and heap.stale.size <= 4
+}

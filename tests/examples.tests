@@ -1,4 +1,5 @@
-import elastic { ElasticHeap, Extent, NoRoom, OutsideBlock, Request, Resize, UnknownBlock }
+import elastic { ElasticHeap, Extent, Handle, NoRoom, OutsideBlock, Request, Resize, UnknownBlock }
+import random
 
 fn stretchy(minimum: Int, preferred: Int, step: Int, value: Int = 1) -> Request {
   Request { minimum, preferred, step, value }
@@ -127,4 +128,60 @@ test "an owner who missed a trim can't mark the bytes that it lost" {
   _ = heap.allocate(Request.fixed(10))
   expect heap.mark_in_use(trimmed, 41) fails OutsideBlock { bytes: 41, size: 40 }
   expect heap.mark_in_use(trimmed, -1) fails OutsideBlock { bytes: -1, size: 40 }
+}
+
+test "thousands of tails are trimmed in order of value, and all grow back" {
+  count = 5000
+  var heap = ElasticHeap.new(count * 16), rng = random.new(1)
+  var values = List.filled_by(count, value => value)
+  rng.shuffle(edit values)
+  var owners = values.map(value => (value, heap.allocate(stretchy(8, 16, 8, value)).handle))
+  owners.sort_by_int(((value, _)) => value)
+
+  var newcomers = List<Handle>()
+  for (_, handle) in owners {
+    placed = heap.allocate(Request.fixed(8))
+    expect placed.changes == [Resize { handle, old_size: 16, new_size: 8 }]
+    newcomers.push(placed.handle)
+  }
+
+  expect heap.allocate(Request.fixed(1)) fails NoRoom { .. }
+  for at, (_, handle) in owners {
+    expect heap.free(newcomers[at]) == [Resize { handle, old_size: 8, new_size: 16 }]
+  }
+}
+
+test "offsets are aligned to whatever divides every minimum and step" {
+  var heap = ElasticHeap.new(10_007), rng = random.new(1), handles = List<Handle>()
+  for _ in 0..500 {
+    request = stretchy(64 * rng.between(1, 5), rng.between(320, 2000), 64 * rng.between(1, 5))
+    placed = heap.allocate(request) catch NoRoom(_) {
+      _ = heap.free(handles.swap_remove(rng.below(handles.size)))
+      continue
+    }
+
+    expect placed.offset % 64 == 0
+    handles.push(placed.handle)
+  }
+}
+
+test "a step that's larger than the region is never taken" {
+  var heap = ElasticHeap.new(100)
+  expect heap.allocate(stretchy(1, Int.max_value(), Int.max_value() - 1)).size == 1
+  expect heap.allocate(Request.fixed(100)) fails NoRoom { .. }
+  expect heap.free(heap.allocate(Request.fixed(99)).handle) == []
+}
+
+type Count = Int where it >= 1
+data Wish { minimum: Count, preferred: Count, step: Count, value: Count }
+
+test "numbers of any size overflow nothing" (capacity: Size, wishes: List<Wish>) {
+  var heap = ElasticHeap.new(capacity), handles = List<Handle>()
+  for wish in wishes {
+    request = stretchy(wish.minimum, max(wish.minimum, wish.preferred), wish.step, wish.value)
+    handles.push((heap.allocate(request) catch NoRoom(_) { continue }).handle)
+  }
+
+  for handle in handles { _ = heap.free(handle) }
+  if capacity > 0 { expect heap.allocate(Request.fixed(capacity)).offset == 0 }
 }
