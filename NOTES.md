@@ -13,3 +13,11 @@
 5. When somebody has to be trimmed, the least value is lost, and a newcomer is refused only if no trim can make room for it.
 6. My block grows back as soon as there's room behind it.
 7. I'm told of every change to my block's size, and a call that's refused changes nothing.
+
+## Other rules
+- A preferred size that falls between two steps is rounded down.
+- A newcomer gets the largest size that any hole can give it. It starts at the front of a hole that's within an eighth of the tightest one for that size.
+- A newcomer that trims a tail starts at that block's new end, and takes any whole steps of its own that fit in what the trim freed.
+- A trimmed block can't grow past a newcomer in its old tail, so it waits until that one is freed.
+- Growth happens during `free`, and can't be put off.
+- Among equal losses the heap may trim any, but the same calls always give the same answers.
