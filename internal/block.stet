@@ -1,8 +1,13 @@
 // One block and the hole behind it. Only this module can change a block's size, and the claims on
 // Block hold for every block that the heap ever has.
 
+must only panic explicitly
+
 import ./request { Request, Terms }
 import ./tail { Tail }
+
+// The largest Size, and so the largest region.
+const max_capacity = 1 << 56
 
 // `hole` is the number of free bytes between the block's end and whatever comes next. The owner
 // has marked the first `in_use` bytes, and `floor` is the smallest size that would keep them.
@@ -12,7 +17,7 @@ pub type Block {
   pub readonly size: Size,
   pub readonly hole: Size,
   pub readonly in_use: Size,
-  floor: Int,
+  pub readonly floor: Int,
 }
   // The size is the minimum plus a whole number of steps, and no more than the owner prefers.
   claim @terms.allows(@size)
@@ -24,11 +29,16 @@ pub type Block {
   claim @size == @terms.largest or @hole < @terms.step
   // A block never moves.
   claim every method { @offset == old @offset and @terms == old @terms }
+  // Only `before_region` starts outside the region, and that block can't grow.
+  claim @offset >= 0 or (@offset == -1 and @terms.largest == 1)
+  claim @offset + @size + @hole <= max_capacity
 
 // Puts a block at the start of some free room, and gives it as much of that as it wants.
 pub fn Block.new(terms: Terms, offset: Int, room: Size) -> Block {
   require room >= terms.minimum
+  require 0 <= offset and offset + room <= max_capacity
   claim result.terms == terms and result.offset == offset and result.span() == room
+  claim result.in_use == 0
 
   size = terms.size_within(room)
   Block { terms, offset, size, hole: room - size, in_use: 0, floor: terms.minimum }
@@ -37,9 +47,9 @@ pub fn Block.new(terms: Terms, offset: Int, room: Size) -> Block {
 // A block that belongs to nobody and ends where the region starts, so that the first hole is behind
 // a block like all the others.
 pub fn Block.before_region(capacity: Size) -> Block {
-  claim result.end() == 0 and result.hole == capacity
+  claim result.offset == -1 and result.end() == 0 and result.hole == capacity
 
-  terms = Terms.of(Request.fixed(1)) catch _ { panic("one byte is a valid request") }
+  terms = Terms.of(Request.fixed(1)) catch _ { never }
   Block { terms, offset: -1, size: 1, hole: capacity, in_use: 0, floor: 1 }
 }
 
@@ -58,6 +68,7 @@ pub fn Block.mark_in_use(edit self, bytes: Size) {
 
 // Takes over the room of the next block, which has been freed, and grows into it.
 pub fn Block.absorb(edit self, room: Size) {
+  require @offset + @span() + room <= max_capacity
   claim @span() == (old self).span() + room
   claim @size >= old @size
 
