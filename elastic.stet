@@ -6,10 +6,9 @@
 pub module
 
 import bitset { BitSet }
-import ./internal/block { Block }
 import ./internal/holes { Holes }
 import ./internal/request { Terms }
-import ./internal/tail { Tail }
+import ./internal/ring { Ring, Slot }
 import ./internal/tails { Tails }
 
 pub type Request = request.Request
@@ -17,7 +16,7 @@ pub type BadRequest = request.BadRequest
 
 // Names a block until it's freed, and nothing after that. It can be a Map's key. Use it only with
 // the heap that it came from.
-pub type Handle { slot: Size, serial: Int }
+pub type Handle { slot: Size, serial: Int } where serial >= 1
 
 pub Handle is Equal
 
@@ -46,20 +45,10 @@ pub OutsideBlock is Shown {
   fn text(self) -> Text { "can't mark {@bytes} bytes in a block of {@size}" }
 }
 
-// The slots that are in use form a ring in the order of their offsets. Slot 0 closes the ring, and
-// holds the hole at the region's start. A slot that nobody owns has no serial number, written as 0.
-data Slot { block: Block, serial: Int, previous: Size, next: Size }
-
-fn Slot.tail(self) -> Tail? {
-  if @serial == 0 { none } else { @block.tail() }
-}
-
 // It's unique because a copy would hand out the same bytes again.
 pub unique type ElasticHeap {
   pub readonly capacity: Size,
-  slots: List<Slot>,
-  vacant: List<Size>,
-  last_serial: Int,
+  ring: Ring,
   holes: Holes,
   scan_limit: Size,
   // Only a trim in a large heap reads `tails`, so that's when it's brought up to date. It has seen
@@ -80,9 +69,7 @@ pub fn ElasticHeap.new(capacity: Size) -> ElasticHeap {
 fn ElasticHeap.with_scan_limit(capacity: Size, scan_limit: Size) -> ElasticHeap {
   var heap = ElasticHeap {
     capacity,
-    slots: [Slot { block: Block.before_region(capacity), serial: 0, previous: 0, next: 0 }],
-    vacant: [],
-    last_serial: 0,
+    ring: Ring.new(capacity),
     holes: Holes.new(capacity),
     scan_limit,
     tails: Tails.new(),
@@ -98,7 +85,7 @@ fn ElasticHeap.with_scan_limit(capacity: Size, scan_limit: Size) -> ElasticHeap 
 // Places a block, at the largest size that any hole can give it. If no hole fits its minimum, this
 // trims just enough for that, wherever the least value is lost.
 pub fn ElasticHeap.allocate(edit self, wanted: Request) -> Allocation fails BadRequest | NoRoom {
-  claim if fails { identical(@slots, old @slots) }
+  claim if fails { identical(@ring.slots, old @ring.slots) }
   claim if succeeds {
     wanted.minimum <= result.size <= wanted.preferred
       and (result.size - wanted.minimum) % wanted.step == 0
@@ -107,7 +94,7 @@ pub fn ElasticHeap.allocate(edit self, wanted: Request) -> Allocation fails BadR
   // Nobody is told to give up bytes that they had marked, or any of their minimum.
   claim if succeeds {
     every change in result.changes {
-      (old @slots).get(change.handle.slot) is some(slot)
+      (old @ring.slots).get(change.handle.slot) is some(slot)
         and change.old_size == slot.block.size > change.new_size
         and change.new_size >= slot.block.in_use
         and slot.block.terms.allows(change.new_size)
@@ -118,13 +105,13 @@ pub fn ElasticHeap.allocate(edit self, wanted: Request) -> Allocation fails BadR
   found = @hole_for(terms) else @cheapest_tail(terms.minimum)
   host = found else fail NoRoom { minimum: terms.minimum }
 
-  edit block = @slots[host].block
-  old_size = block.size
-  room = block.make_room(terms.minimum)
-  newcomer = Block.new(terms, block.end(), room)
+  old_size = @ring.slots[host].block.size
+  slot = @ring.insert_after(host, terms)
+  @reindex(host)
+  @reindex(slot)
+  Slot { block, serial, .. } = @ring.slots[slot]
   changes = @changes_since(host, old_size)
-  handle = @insert_after(host, newcomer)
-  Allocation { handle, offset: newcomer.offset, size: newcomer.size, changes }
+  Allocation { handle: Handle { slot, serial }, offset: block.offset, size: block.size, changes }
 }
 
 // Frees a block, and returns the growth of the block before it, if that one can use the room.
@@ -136,12 +123,11 @@ pub fn ElasticHeap.free(edit self, handle: Handle) -> List<Resize> fails Unknown
   }
 
   if not @has(handle) { fail UnknownBlock {} }
-  heir = @slots[handle.slot].previous
-  room = @slots[handle.slot].block.span()
-  @remove(handle.slot)
-
-  old_size = @slots[heir].block.size
-  @slots[heir].block.absorb(room)
+  heir = @ring.slots[handle.slot].previous
+  old_size = @ring.slots[heir].block.size
+  @ring.remove(handle.slot)
+  @holes.set(handle.slot, 0)
+  @note_stale_tail(handle.slot)
   @reindex(heir)
   @changes_since(heir, old_size)
 }
@@ -150,26 +136,31 @@ pub fn ElasticHeap.free(edit self, handle: Handle) -> List<Resize> fails Unknown
 // takes them. Call it before you write there: it fails if the block has become smaller than that.
 pub fn ElasticHeap.mark_in_use(edit self, handle: Handle, bytes: Int)
     fails UnknownBlock | OutsideBlock {
-  claim succeeds == ((old self).has(handle) and 0 <= bytes <= old @slots[handle.slot].block.size)
-  claim if succeeds { @slots[handle.slot].block.in_use == bytes } else { identical(self, old self) }
+  claim succeeds
+    == ((old self).has(handle) and 0 <= bytes <= old @ring.slots[handle.slot].block.size)
+  claim if succeeds {
+    @ring.slots[handle.slot].block.in_use == bytes
+  } else {
+    identical(self, old self)
+  }
 
   if not @has(handle) { fail UnknownBlock {} }
-  edit block = @slots[handle.slot].block
-  if not 0 <= bytes <= block.size { fail OutsideBlock { bytes, size: block.size } }
-  block.mark_in_use(bytes)
+  size = @ring.slots[handle.slot].block.size
+  if not 0 <= bytes <= size { fail OutsideBlock { bytes, size } }
+  @ring.mark_in_use(handle.slot, bytes)
   @note_stale_tail(handle.slot)
 }
 
 // Returns where a block is now, or none if it has been freed.
 pub fn ElasticHeap.get(self, handle: Handle) -> Extent? {
   if not @has(handle) { return none }
-  block = @slots[handle.slot].block
+  block = @ring.slots[handle.slot].block
   Extent { offset: block.offset, size: block.size, in_use: block.in_use }
 }
 
 // Says whether a block is still allocated.
 pub fn ElasticHeap.has(self, handle: Handle) -> Bool {
-  @slots.get(handle.slot) is some(slot) and slot.serial == handle.serial
+  @ring.slots.get(handle.slot) is some(slot) and slot.serial == handle.serial
 }
 
 // Returns the slot whose hole a newcomer should have, or none if no hole fits its minimum.
@@ -181,14 +172,14 @@ fn ElasticHeap.hole_for(self, terms: Terms) -> Size? {
 
 // Returns the slot whose block can make room for `need` bytes at the least loss.
 fn ElasticHeap.cheapest_tail(edit self, need: Int) -> Size? {
-  if @slots.size <= @scan_limit { return @scan_tails(need) }
+  if @ring.slots.size <= @scan_limit { return @scan_tails(need) }
   @refresh_tails()
   @tails.cheapest(need)
 }
 
 fn ElasticHeap.scan_tails(self, need: Int) -> Size? {
   var best: Size? = none, least = i128.max_value()
-  for at, slot in @slots {
+  for at, slot in @ring.slots {
     if slot.tail()?.loss(need) is some(loss) and loss < least { (best, least) = (at, loss) }
   }
 
@@ -197,47 +188,24 @@ fn ElasticHeap.scan_tails(self, need: Int) -> Size? {
 
 fn ElasticHeap.refresh_tails(edit self) {
   for slot in @stale {
-    @tails.set(slot, @slots[slot].tail())
+    @tails.set(slot, @ring.slots[slot].tail())
     @is_stale.remove(slot)
   }
 
-  for slot in @slots_seen..@slots.size { @tails.set(slot, @slots[slot].tail()) }
+  for slot in @slots_seen..@ring.slots.size { @tails.set(slot, @ring.slots[slot].tail()) }
   @stale.clear()
-  @slots_seen = @slots.size
+  @slots_seen = @ring.slots.size
 }
 
 fn ElasticHeap.changes_since(self, slot: Size, old_size: Size) -> List<Resize> {
-  new_size = @slots[slot].block.size
+  new_size = @ring.slots[slot].block.size
   if new_size == old_size { return [] }
-  [Resize { handle: Handle { slot, serial: @slots[slot].serial }, old_size, new_size }]
-}
-
-fn ElasticHeap.insert_after(edit self, previous: Size, block: Block) -> Handle {
-  @last_serial += 1
-  next = @slots[previous].next
-  filled = Slot { block, serial: @last_serial, previous, next }
-  slot = @vacant.pop() else @slots.size
-  if slot == @slots.size { @slots.push(filled) } else { @slots[slot] = filled }
-  @slots[previous].next = slot
-  @slots[next].previous = slot
-  @reindex(previous)
-  @reindex(slot)
-  Handle { slot, serial: @last_serial }
-}
-
-fn ElasticHeap.remove(edit self, slot: Size) {
-  Slot { previous, next, .. } = @slots[slot]
-  @slots[previous].next = next
-  @slots[next].previous = previous
-  @slots[slot].serial = 0
-  @vacant.push(slot)
-  @holes.set(slot, 0)
-  @note_stale_tail(slot)
+  [Resize { handle: Handle { slot, serial: @ring.slots[slot].serial }, old_size, new_size }]
 }
 
 // This has to follow every change to a block's size or hole.
 fn ElasticHeap.reindex(edit self, slot: Size) {
-  @holes.set(slot, @slots[slot].block.hole)
+  @holes.set(slot, @ring.slots[slot].block.hole)
   @note_stale_tail(slot)
 }
 

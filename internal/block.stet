@@ -37,8 +37,7 @@ pub type Block {
 pub fn Block.new(terms: Terms, offset: Int, room: Size) -> Block {
   require room >= terms.minimum
   require 0 <= offset and offset + room <= max_capacity
-  claim result.terms == terms and result.offset == offset and result.span() == room
-  claim result.in_use == 0
+  claim result.is_new(terms, offset) and result.span() == room
 
   size = terms.size_within(room)
   Block { terms, offset, size, hole: room - size, in_use: 0, floor: terms.minimum }
@@ -60,7 +59,7 @@ pub fn Block.span(self) -> Int { @size + @hole }
 
 pub fn Block.mark_in_use(edit self, bytes: Size) {
   require bytes <= @size
-  claim @in_use == bytes and @size == old @size and @hole == old @hole
+  claim @is_marked(old self, bytes)
 
   @in_use = bytes
   @floor = @terms.size_holding(bytes)
@@ -90,13 +89,42 @@ pub fn Block.tail(self) -> Tail {
 // Trims until the hole has `need` bytes. Then hands the hole to a newcomer, and returns its size.
 pub fn Block.make_room(edit self, need: Int) -> Size {
   require need <= @reach()
-  claim result >= need and @hole == 0 and @size + result == (old self).span()
-
-  // Nothing is trimmed if the hole is enough, and otherwise one step fewer wouldn't have been.
-  claim if need <= old @hole { @size == old @size } else { result - @terms.step < need }
+  claim @made_room(old self, need) and @size + result == (old self).span()
 
   span = @span()
   if need > @hole { @size = @terms.size_within(span - need) }
   @hole = 0
   span - @size
+}
+
+// Where the hole behind the block ends.
+pub spec fn Block.limit(self) -> Int { @offset + @size + @hole }
+
+pub spec fn Block.is_apart_from(self, other: Block) -> Bool {
+  @limit() <= other.offset or other.limit() <= @offset
+}
+
+pub spec fn Block.is_new(self, terms: Terms, offset: Int) -> Bool {
+  @terms == terms and @offset == offset and @in_use == 0
+}
+
+pub spec fn Block.is_resized(self, before: Block) -> Bool {
+  @terms == before.terms and @offset == before.offset and @in_use == before.in_use
+}
+
+pub spec fn Block.is_marked(self, before: Block, bytes: Int) -> Bool {
+  @terms == before.terms
+    and @offset == before.offset
+    and @size == before.size
+    and @hole == before.hole
+    and @in_use == bytes
+}
+
+// Nothing is trimmed if the hole is enough, and otherwise one step fewer wouldn't have been.
+pub spec fn Block.made_room(self, before: Block, need: Int) -> Bool {
+  room = before.limit() - @offset - @size
+  @is_resized(before)
+    and @hole == 0
+    and room >= need
+    and if need <= before.hole { @size == before.size } else { room - @terms.step < need }
 }
