@@ -4,6 +4,8 @@
 // hole that only just fits, and here that would trim somebody for nothing. So each bin is a binary
 // heap with its largest hole first, and one look says whether anything in it fits.
 
+must only panic explicitly
+
 import bitset { BitSet }
 
 data Hole { size: Size, slot: Size }
@@ -11,25 +13,176 @@ data Hole { size: Size, slot: Size }
 // Where a slot's hole is. No hole is empty, so bin 0 means that the slot has none.
 data Place { bin: Size = 0, at: Size = 0 }
 
-pub type Holes { bins: List<List<Hole>>, used_bins: BitSet, places: List<Place> }
+pub type Holes {
+  pub readonly capacity: Size,
+  bins: List<List<Hole>>,
+  used_bins: BitSet,
+  places: List<Place>,
+}
+  claim @bins.size == bin_of(@capacity) + 1 and @bins[0].size == 0
+  claim every bin: Int {
+    @used_bins.has(bin) == (0 <= bin < @bins.size and @bins[bin].size > 0)
+  }
+  claim every place in @places { place.bin < @bins.size }
+  claim every bin in 1..@bins.size { is_placed(@bins[bin], bin, @places) }
+  claim every bin in 1..@bins.size { is_in_order(@bins[bin]) }
+  claim every slot, place in @places { bin_of(@size_of(slot)) == place.bin }
+
+// The size that was last set for a slot.
+pub spec fn Holes.size_of(self, slot: Int) -> Size {
+  if @places.get(slot) is some(place) and place.bin != 0 {
+    @bins.get(place.bin)?.get(place.at)?.size else 0
+  } else {
+    0
+  }
+}
+
+// Says that a bin's holes and the places that name that bin point at each other.
+spec fn is_placed(heap: [Hole], bin: Int, places: [Place]) -> Bool {
+  is_placed_except(heap, bin, places, -1, -1)
+}
+
+// The same, while one position in the bin is waiting for one slot's hole.
+spec fn is_placed_except(heap: [Hole], bin: Int, places: [Place], gap: Int, moving: Int) -> Bool {
+  (every at in 0..heap.size {
+    if at != gap {
+      heap[at].slot != moving
+        and heap[at].slot < places.size
+        and places[heap[at].slot].bin == bin
+        and places[heap[at].slot].at == at
+    }
+  })
+    and every slot in 0..places.size {
+      if slot != moving and places[slot].bin == bin {
+        places[slot].at != gap
+          and places[slot].at < heap.size
+          and heap[places[slot].at].slot == slot
+      }
+    }
+}
+
+spec fn is_in_order(heap: [Hole]) -> Bool {
+  every at in 1..heap.size { heap[(at - 1) / 2].size >= heap[at].size }
+}
+
+// Says that the bin would be in order if the gap had a hole of a suitable size.
+spec fn is_in_order_around(heap: [Hole], gap: Int) -> Bool {
+  every at in 1..heap.size {
+    if (at - 1) / 2 == gap {
+      gap == 0 or heap[(gap - 1) / 2].size >= heap[at].size
+    } else {
+      at == gap or heap[(at - 1) / 2].size >= heap[at].size
+    }
+  }
+}
 
 // Sizes below 16 have a bin each, and after that there are eight bins to each doubling.
 fn bin_of(size: Size) -> Size {
+  claim (result == 0) == (size == 0) and result <= 432
+
   shift = max(size.bit_width() - 4, 0)
   shift * 8 + (size >> shift)
 }
 
+proof fn top_four_bits(size: Size) {
+  claim (size >> max(size.bit_width() - 4, 0)) < 16 by bits
+  claim size.bit_width() <= 4 or (size >> (size.bit_width() - 4)) >= 8 by bits
+}
+
+proof fn width_grows(a: Size, b: Size) {
+  claim if a <= b { a.bit_width() <= b.bit_width() }
+}
+
+proof fn shift_keeps_order(a: Size, b: Size, shift: Int) {
+  claim if a <= b and 0 <= shift <= 63 { (a >> shift) <= (b >> shift) }
+}
+
+proof fn bins_are_in_order(a: Size, b: Size) {
+  claim if a <= b { bin_of(a) <= bin_of(b) }
+
+  top_four_bits(a)
+  top_four_bits(b)
+  width_grows(a, b)
+  shift_keeps_order(a, b, max(a.bit_width() - 4, 0))
+}
+
+proof fn bins_are_in_order_around(size: Size) {
+  claim every other: Size {
+    if other <= size { bin_of(other) <= bin_of(size) } else { bin_of(other) >= bin_of(size) }
+  } by {
+    bins_are_in_order(size, other)
+    bins_are_in_order(other, size)
+  }
+}
+
+proof fn first_is_largest(heap: [Hole], at: Int) {
+  require is_in_order(heap), 0 <= at < heap.size
+  claim heap[0].size >= heap[at].size
+
+  if at > 0 { first_is_largest(heap, (at - 1) / 2) }
+}
+
+proof fn no_hole_beats_the_first(holes: Holes) {
+  claim every slot in 0..holes.places.size {
+    bin = holes.places[slot].bin
+    if bin != 0 {
+      holes.used_bins.has(bin) and holes.size_of(slot) <= holes.bins[bin][0].size
+    }
+  } by {
+    if holes.places[slot].bin != 0 {
+      first_is_largest(holes.bins[holes.places[slot].bin], holes.places[slot].at)
+    }
+  }
+}
+
 pub fn Holes.new(capacity: Size) -> Holes {
-  Holes { bins: List.filled(bin_of(capacity) + 1, []), used_bins: BitSet.new(), places: [] }
+  claim result.capacity == capacity
+  claim every slot: Int { result.size_of(slot) == 0 }
+
+  bins = List<List<Hole>>.filled(bin_of(capacity) + 1, [])
+  Holes { capacity, bins, used_bins: BitSet.new(), places: [] }
 }
 
 // Returns the size of the largest hole, or 0 if there are none.
 pub fn Holes.largest(self) -> Size {
-  if @used_bins.last() is some(bin) { @bins[bin][0].size } else { 0 }
+  claim every slot: Int { @size_of(slot) <= result }
+  claim result == 0 or any slot: Int { @size_of(slot) == result }
+
+  proof no_hole_beats_the_first(self)
+  bin = last_of(@used_bins) else return 0
+  proof bins_are_in_order_around(@bins[bin][0].size)
+  prove @size_of(@bins[bin][0].slot) == @bins[bin][0].size
+  @bins[bin][0].size
+}
+
+// BitSet.last makes no claim about its answer, so this confirms it with `first_from`, which does.
+inline fn last_of(bins: BitSet) -> Size? {
+  claim if result is some(last) { bins.has(last) }
+  claim every bin: Size {
+    if bins.has(bin) { result is some(last) and bin <= last }
+  }
+
+  var last = try (bins.first_from(bins.last() else 0) else bins.first_from(0))
+  while bins.first_from(last + 1) is some(later) {
+    invariant bins.has(last)
+
+    last = later
+  }
+
+  last
 }
 
 // Returns a hole of at least this size, which is within an eighth of the tightest one.
 pub fn Holes.fitting(self, size: Size) -> Size? {
+  require size >= 1
+  claim if result is some(slot) {
+    @size_of(slot) >= size
+  } else {
+    every slot: Int { @size_of(slot) < size }
+  }
+
+  proof no_hole_beats_the_first(self)
+  proof bins_are_in_order_around(size)
   bin = try @used_bins.first_from(bin_of(size))
   hole = @bins[bin][0]
   if hole.size >= size { return hole.slot }
@@ -38,6 +191,13 @@ pub fn Holes.fitting(self, size: Size) -> Size? {
 
 // Records the size of a slot's hole, which is 0 if it has none.
 pub fn Holes.set(edit self, slot: Size, size: Size) {
+  require size <= @capacity
+  claim @capacity == old @capacity and @size_of(slot) == size
+  claim every other: Int {
+    if other != slot { @size_of(other) == (old self).size_of(other) }
+  }
+
+  proof bins_are_in_order(size, @capacity)
   if slot >= @places.size { @places.grow_to(slot + 1, Place {}) }
   place = @places[slot]
   bin = bin_of(size)
@@ -45,46 +205,99 @@ pub fn Holes.set(edit self, slot: Size, size: Size) {
     if place.bin != 0 { @remove(slot) }
     if bin != 0 { @add(bin, Hole { size, slot }) }
   } else if bin != 0 {
-    @settle(place, Hole { size, slot })
+    settle(edit @bins[bin], edit @places, place, Hole { size, slot })
   }
 }
 
 fn Holes.add(edit self, bin: Size, hole: Hole) {
+  proved require 0 < bin < @bins.size and bin == bin_of(hole.size)
+  proved require hole.slot < @places.size and @places[hole.slot].bin == 0
+  claim @capacity == old @capacity and @size_of(hole.slot) == hole.size
+  claim every other: Int {
+    if other != hole.slot { @size_of(other) == (old self).size_of(other) }
+  }
+
   at = @bins[bin].size
   if at == 0 { @used_bins.add(bin) }
   @bins[bin].push(hole)
-  @settle(Place { bin, at }, hole)
+  settle(edit @bins[bin], edit @places, Place { bin, at }, hole)
 }
 
 fn Holes.remove(edit self, slot: Size) {
+  proved require slot < @places.size and @places[slot].bin != 0
+  claim @capacity == old @capacity and @places.size == old @places.size and @places[slot].bin == 0
+  claim every other: Int {
+    if other != slot { @size_of(other) == (old self).size_of(other) }
+  }
+
   place = replace(edit @places[slot], Place {})
-  last = @bins[place.bin].pop() else panic("a slot's hole is in the bin that its place names")
+  last = @bins[place.bin].pop() else never
   if last.slot != slot {
-    @settle(place, last)
+    settle(edit @bins[place.bin], edit @places, place, last)
   } else if place.at == 0 {
     @used_bins.remove(place.bin)
   }
 }
 
+// Says that every slot but one has the hole that it had, and that only this bin's have moved.
+spec fn keeps_holes(
+  heap: [Hole],
+  places: [Place],
+  old_heap: [Hole],
+  old_places: [Place],
+  bin: Int,
+  moving: Int,
+) -> Bool {
+  heap.size == old_heap.size and places.size == old_places.size and every slot in 0..places.size {
+    if slot != moving {
+      places[slot].bin == old_places[slot].bin
+        and if places[slot].bin == bin {
+          places[slot].at < heap.size
+            and old_places[slot].at < heap.size
+            and heap[places[slot].at].size == old_heap[old_places[slot].at].size
+        } else {
+          places[slot].at == old_places[slot].at
+        }
+    }
+  }
+}
+
 // Overwrites the hole at a place, and moves the new one up or down until its bin is in order.
-fn Holes.settle(edit self, place: Place, hole: Hole) {
-  edit heap = @bins[place.bin]
+fn settle(edit heap: [Hole], edit places: [Place], place: Place, hole: Hole) {
+  proved require place.at < heap.size and hole.slot < places.size
+  proved require is_placed_except(heap, place.bin, places, place.at, hole.slot)
+  proved require is_in_order_around(heap, place.at)
+  claim keeps_holes(heap, places, old heap, old places, place.bin, hole.slot)
+  claim is_placed(heap, place.bin, places) and is_in_order(heap)
+  claim places[hole.slot].bin == place.bin and heap[places[hole.slot].at] == hole
+
   var at = place.at
   while at > 0 and heap[(at - 1) / 2].size < hole.size {
+    invariant at < heap.size
+      and keeps_holes(heap, places, old heap, old places, place.bin, hole.slot)
+    invariant is_placed_except(heap, place.bin, places, at, hole.slot)
+    invariant is_in_order_around(heap, at)
+
     heap[at] = heap[(at - 1) / 2]
-    @places[heap[at].slot].at = at
+    places[heap[at].slot].at = at
     at = (at - 1) / 2
   }
 
   while 2 * at + 1 < heap.size {
+    invariant at < heap.size
+      and keeps_holes(heap, places, old heap, old places, place.bin, hole.slot)
+    invariant is_placed_except(heap, place.bin, places, at, hole.slot)
+    invariant is_in_order_around(heap, at)
+    invariant at == 0 or heap[(at - 1) / 2].size >= hole.size
+
     var child = 2 * at + 1
     if child + 1 < heap.size { child += Int(heap[child + 1].size > heap[child].size) }
     if heap[child].size <= hole.size { break }
     heap[at] = heap[child]
-    @places[heap[at].slot].at = at
+    places[heap[at].slot].at = at
     at = child
   }
 
   heap[at] = hole
-  @places[hole.slot] = Place { bin: place.bin, at }
+  places[hole.slot] = Place { bin: place.bin, at }
 }
