@@ -5,8 +5,10 @@
 // the best so far. The bounds are tight only among similar tails, so there's a tree for each
 // magnitude of reach and of step.
 
+must only panic explicitly
+
 import bitset { BitSet }
-import ./tail { Tail }
+import ./tail { Tail, best_of_is_a_lower_bound, out_of_reach }
 
 // A tree is a list, where the children of node `at` are `2 * at + 1` and the one after it.
 data Node { bound: Tail, tail: Tail, slot: Size }
@@ -14,40 +16,207 @@ data Node { bound: Tail, tail: Tail, slot: Size }
 // Where a slot's tail is. Tree 0 means that the slot has nothing to trim.
 data Place { tree: Size = 0, at: Size = 0 }
 
-data Choice { slot: Size? = none, loss: i128 = i128.max_value() }
+data Choice { slot: Size? = none, loss: i128 = out_of_reach }
 
 pub type Tails { trees: List<List<Node>>, used_trees: BitSet, places: List<Place> }
+  claim @trees.size == 0 or @trees[0].size == 0
+  claim every tree: Int {
+    @used_trees.has(tree) == (0 <= tree < @trees.size and @trees[tree].size > 0)
+  }
+  claim every place in @places { place.tree == 0 or place.tree < @trees.size }
+  claim every tree in 1..@trees.size { is_placed(@trees[tree], tree, @places) }
+  claim every tree in 1..@trees.size { has_bounds_except(@trees[tree], -1) }
+  claim every slot, place in @places {
+    if @tail_of(slot) is some(tail) {
+      tail.reach != tail.hole and first_tree(tail.reach) <= place.tree
+    }
+  }
 
-pub fn Tails.new() -> Tails { Tails { trees: [], used_trees: BitSet.new(), places: [] } }
+// The tail that was last set for a slot, if it had anything to trim.
+pub spec fn Tails.tail_of(self, slot: Int) -> Tail? {
+  if @places.get(slot) is some(place) and place.tree != 0 {
+    @trees.get(place.tree)?.get(place.at)?.tail
+  } else {
+    none
+  }
+}
+
+pub spec fn trimmable(tail: Tail?) -> Tail? {
+  if tail is some(present) and present.reach != present.hole { tail } else { none }
+}
+
+pub spec fn Tails.cost_of(self, slot: Int, need: Int) -> Int {
+  if @tail_of(slot) is some(tail) { tail.cost(need) } else { out_of_reach }
+}
+
+// Says that a tree's nodes and the places that name that tree point at each other.
+spec fn is_placed(nodes: [Node], tree: Int, places: [Place]) -> Bool {
+  (every at in 0..nodes.size {
+    nodes[at].slot < places.size
+      and places[nodes[at].slot].tree == tree
+      and places[nodes[at].slot].at == at
+  })
+    and every slot in 0..places.size {
+      if places[slot].tree == tree {
+        places[slot].at < nodes.size and nodes[places[slot].at].slot == slot
+      }
+    }
+}
+
+spec fn has_bounds_except(nodes: [Node], wrong: Int) -> Bool {
+  every at in 0..nodes.size {
+    if at != wrong { nodes[at].bound == bound_for(nodes, at) }
+  }
+}
+
+// The least that any tail would lose, of those at or below a node.
+spec fn least_cost(nodes: [Node], at: Int, need: Int) -> Int {
+  decreases nodes.size - at
+  claim result <= out_of_reach
+
+  if not 0 <= at < nodes.size { return out_of_reach }
+  below = min(least_cost(nodes, 2 * at + 1, need), least_cost(nodes, 2 * at + 2, need))
+  min(nodes[at].tail.cost(need), below)
+}
+
+spec fn has_low_bounds(nodes: [Node], need: Int) -> Bool {
+  every at in 0..nodes.size { nodes[at].bound.cost(need) <= least_cost(nodes, at, need) }
+}
+
+proof fn bound_is_low_enough(nodes: [Node], at: Int, need: Int) {
+  require has_bounds_except(nodes, -1), 0 <= at < nodes.size
+  require need >= 0
+  decreases nodes.size - at
+  claim nodes[at].bound.cost(need) <= least_cost(nodes, at, need)
+
+  if 2 * at + 1 < nodes.size {
+    bound_is_low_enough(nodes, 2 * at + 1, need)
+    best_of_is_a_lower_bound(nodes[at].tail, nodes[2 * at + 1].bound, need)
+  }
+
+  if 2 * at + 2 < nodes.size {
+    bound_is_low_enough(nodes, 2 * at + 2, need)
+    best_of_is_a_lower_bound(
+      nodes[at].tail.best_of(nodes[2 * at + 1].bound),
+      nodes[2 * at + 2].bound,
+      need,
+    )
+  }
+}
+
+proof fn root_has_the_least(nodes: [Node], at: Int, need: Int) {
+  require 0 <= at < nodes.size
+  claim least_cost(nodes, 0, need) <= least_cost(nodes, at, need) <= nodes[at].tail.cost(need)
+
+  if at > 0 { root_has_the_least(nodes, (at - 1) / 2, need) }
+}
+
+proof fn tree_is_searchable(tails: Tails, tree: Size, need: Int) {
+  require tails.used_trees.has(tree)
+  require need >= 0
+
+  spec nodes = tails.trees[tree]
+  claim has_low_bounds(nodes, need)
+  claim every node in nodes { tails.tail_of(node.slot) == node.tail }
+  claim every node in nodes { least_cost(nodes, 0, need) <= node.tail.cost(need) }
+
+  prove every node in nodes { tails.tail_of(node.slot) == node.tail }
+  prove every at in 0..nodes.size { nodes[at].bound.cost(need) <= least_cost(nodes, at, need) } by {
+    bound_is_low_enough(nodes, at, need)
+  }
+
+  prove every at in 0..nodes.size { least_cost(nodes, 0, need) <= nodes[at].tail.cost(need) } by {
+    root_has_the_least(nodes, at, need)
+  }
+}
+
+proof fn longer_tails_come_later(short: Size, long: Size) {
+  require short <= long
+  claim first_tree(short) <= first_tree(long)
+
+  prove short.bit_width() <= long.bit_width()
+
+  product_grows(short.bit_width(), short.bit_width() - 1, long.bit_width(), long.bit_width() - 1)
+}
+
+pub fn Tails.new() -> Tails {
+  claim every slot: Int { result.tail_of(slot) is none }
+
+  Tails { trees: [], used_trees: BitSet.new(), places: [] }
+}
 
 // Trees are in order of reach. A step that can be trimmed is no larger than its tail's reach, so a
 // reach of n bits needs n trees.
 fn first_tree(reach: Int) -> Size {
+  require reach >= 0
+  claim 1 <= result <= 2000
+
   bits = reach.bit_width()
   bits * (bits - 1) / 2 + 1
 }
 
 fn tree_of(tail: Tail) -> Size {
+  claim if tail.reach == tail.hole { result == 0 } else { result >= first_tree(tail.reach) }
+
   if tail.reach == tail.hole { 0 } else { first_tree(tail.reach) + tail.step.bit_width() - 1 }
 }
 
 // Returns the slot whose tail loses the least in making room for `need` bytes, or none if no tail
-// can. Every tail's hole must be smaller than that.
+// can.
 pub fn Tails.cheapest(self, need: Int) -> Size? {
-  var best = Choice {}
-  for tree in @used_trees.iter_from(first_tree(need)) {
+  require need >= 1
+
+  claim if result is some(found) { @cost_of(found, need) < out_of_reach }
+  claim every slot: Int {
+    @cost_of(slot, need) >= if result is some(found) { @cost_of(found, need) } else { out_of_reach }
+  }
+
+  var best = Choice {}, from = first_tree(need)
+  prove every slot in 0..@places.size {
+    if @places[slot].tree < from { @cost_of(slot, need) == out_of_reach }
+  } by {
+    if @tail_of(slot) is some(tail) and need <= tail.reach {
+      longer_tails_come_later(need, tail.reach)
+    }
+  }
+
+  while @used_trees.first_from(from) is some(tree) {
+    invariant if best.slot is some(found) {
+      best.loss == @cost_of(found, need) < out_of_reach
+    } else {
+      best.loss == out_of_reach
+    }
+
+    invariant every slot in 0..@places.size {
+      if @places[slot].tree < from { best.loss <= @cost_of(slot, need) }
+    }
+
+    decreases @trees.size - from
+
+    proof tree_is_searchable(self, tree, need)
     if bound_at(@trees[tree], 0, need) < best.loss { search(@trees[tree], 0, need, edit best) }
+    from = tree + 1
   }
 
   best.slot
 }
 
 fn bound_at(nodes: [Node], at: Size, need: Int) -> i128 {
-  nodes.get(at)?.bound.loss(need) else i128.max_value()
+  proved require need >= 0 and has_low_bounds(nodes, need)
+  claim result <= least_cost(nodes, at, need)
+  claim at < nodes.size or result == out_of_reach
+
+  nodes.get(at)?.bound.loss(need) else out_of_reach
 }
 
 // allow(deep-input): `at` doubles with each call, so the depth is at most 56.
 fn search(nodes: [Node], at: Size, need: Int, edit best: Choice) {
+  proved require at < nodes.size and need >= 0 and has_low_bounds(nodes, need)
+  claim best.loss == min(old best.loss, least_cost(nodes, at, need))
+  claim best == old best or any node in nodes {
+    best.slot == node.slot and best.loss == node.tail.cost(need) < out_of_reach
+  }
+
   claim terminates
   decreases nodes.size - at
 
@@ -69,16 +238,32 @@ fn search(nodes: [Node], at: Size, need: Int, edit best: Choice) {
 
 // Records a slot's tail, or that it has none.
 pub fn Tails.set(edit self, slot: Size, tail: Tail?) {
+  claim @tail_of(slot) == trimmable(tail) and @differs_only_at(old self, slot)
+
   if slot >= @places.size { @places.grow_to(slot + 1, Place {}) }
   place = @places[slot]
   tree = tail.map(present => tree_of(present)) else 0
   if place.tree != 0 and place.tree != tree { @remove(slot) }
   if tree != 0 and tail is some(present) {
-    if place.tree == tree { @overwrite(place, present, slot) } else { @add(tree, present, slot) }
+    if place.tree == tree {
+      overwrite(edit @trees[tree], place.at, present, slot)
+    } else {
+      @add(tree, present, slot)
+    }
+  }
+}
+
+pub spec fn Tails.differs_only_at(self, before: Tails, slot: Int) -> Bool {
+  every other: Int {
+    if other != slot { @tail_of(other) == before.tail_of(other) }
   }
 }
 
 fn Tails.add(edit self, tree: Size, tail: Tail, slot: Size) {
+  proved require tree != 0 and tree == tree_of(tail)
+  proved require slot < @places.size and @places[slot].tree == 0
+  claim @tail_of(slot) == tail and @differs_only_at(old self, slot)
+
   if tree >= @trees.size { @trees.grow_to(tree + 1, []) }
   edit nodes = @trees[tree]
   at = nodes.size
@@ -88,36 +273,67 @@ fn Tails.add(edit self, tree: Size, tail: Tail, slot: Size) {
 }
 
 fn Tails.remove(edit self, slot: Size) {
+  proved require slot < @places.size and @places[slot].tree != 0
+  claim @places.size == old @places.size and @places[slot].tree == 0
+  claim @differs_only_at(old self, slot)
+
   place = replace(edit @places[slot], Place {})
   edit nodes = @trees[place.tree]
-  last = nodes.pop() else panic("a slot's tail is in the tree that its place names")
+  last = nodes.pop() else never
   if nodes.is_empty() {
     @used_trees.remove(place.tree)
     return
   }
 
   mend_bounds(edit nodes, (nodes.size - 1) / 2)
-  if last.slot != slot { @overwrite(place, last.tail, last.slot) }
+  if last.slot != slot {
+    overwrite(edit nodes, place.at, last.tail, last.slot)
+    @places[last.slot] = place
+  }
 }
 
-fn Tails.overwrite(edit self, place: Place, tail: Tail, slot: Size) {
-  edit nodes = @trees[place.tree]
-  nodes[place.at].tail = tail
-  nodes[place.at].slot = slot
-  @places[slot] = place
-  mend_bounds(edit nodes, place.at)
+fn overwrite(edit nodes: [Node], at: Size, tail: Tail, slot: Size) {
+  proved require at < nodes.size and has_bounds_except(nodes, -1)
+  claim has_bounds_except(nodes, -1) and keeps_tails_except(nodes, old nodes, at)
+  claim nodes[at].tail == tail and nodes[at].slot == slot
+
+  nodes[at].tail = tail
+  nodes[at].slot = slot
+  mend_bounds(edit nodes, at)
+}
+
+spec fn keeps_tails_except(nodes: [Node], before: [Node], changed: Int) -> Bool {
+  nodes.size == before.size and every at in 0..nodes.size {
+    if at != changed {
+      nodes[at].tail == before[at].tail and nodes[at].slot == before[at].slot
+    }
+  }
 }
 
 // Works out the bounds from a node toward the root, and stops at the first that was already right.
 fn mend_bounds(edit nodes: [Node], from: Size) {
+  proved require from < nodes.size and has_bounds_except(nodes, from)
+  claim has_bounds_except(nodes, -1) and keeps_tails_except(nodes, old nodes, -1)
+
   var at = from
   loop {
-    var bound = nodes[at].tail
-    if 2 * at + 1 < nodes.size { bound = bound.best_of(nodes[2 * at + 1].bound) }
-    if 2 * at + 2 < nodes.size { bound = bound.best_of(nodes[2 * at + 2].bound) }
+    invariant at < nodes.size and has_bounds_except(nodes, at)
+    invariant keeps_tails_except(nodes, old nodes, -1)
+
+    bound = bound_for(nodes, at)
     if bound == nodes[at].bound { return }
     nodes[at].bound = bound
     if at == 0 { return }
     at = (at - 1) / 2
   }
+}
+
+// The best of a node's own tail and its children's bounds.
+inline fn bound_for(nodes: [Node], at: Size) -> Tail {
+  require at < nodes.size
+
+  var bound = nodes[at].tail
+  if 2 * at + 1 < nodes.size { bound = bound.best_of(nodes[2 * at + 1].bound) }
+  if 2 * at + 2 < nodes.size { bound = bound.best_of(nodes[2 * at + 2].bound) }
+  bound
 }
