@@ -5,11 +5,12 @@
 
 pub module
 
-import bitset { BitSet }
+must only panic explicitly
+
 import ./internal/holes { Holes }
 import ./internal/request { Terms }
 import ./internal/ring { Ring, Slot }
-import ./internal/tails { Tails }
+import ./internal/trims { Trims }
 
 pub type Request = request.Request
 pub type BadRequest = request.BadRequest
@@ -46,18 +47,11 @@ pub OutsideBlock is Shown {
 }
 
 // It's unique because a copy would hand out the same bytes again.
-pub unique type ElasticHeap {
-  pub readonly capacity: Size,
-  ring: Ring,
-  holes: Holes,
-  scan_limit: Size,
-  // Only a trim in a large heap reads `tails`, so that's when it's brought up to date. It has seen
-  // the first `slots_seen` slots, and `stale` lists those of them that have changed since.
-  tails: Tails,
-  slots_seen: Size,
-  stale: List<Size>,
-  is_stale: BitSet,
-}
+pub unique type ElasticHeap { pub readonly capacity: Size, ring: Ring, holes: Holes, trims: Trims }
+  // Both indexes agree with the ring.
+  claim @ring.capacity == @capacity and @holes.capacity == @capacity
+  claim every slot: Int { @holes.size_of(slot) == @ring.hole_at(slot) }
+  claim @trims.follows(@ring.slots)
 
 // Makes a heap for a region of `capacity` bytes.
 pub fn ElasticHeap.new(capacity: Size) -> ElasticHeap {
@@ -67,19 +61,9 @@ pub fn ElasticHeap.new(capacity: Size) -> ElasticHeap {
 
 // The heap looks at every tail for a trim, until it has had more than `scan_limit` slots.
 fn ElasticHeap.with_scan_limit(capacity: Size, scan_limit: Size) -> ElasticHeap {
-  var heap = ElasticHeap {
-    capacity,
-    ring: Ring.new(capacity),
-    holes: Holes.new(capacity),
-    scan_limit,
-    tails: Tails.new(),
-    slots_seen: 0,
-    stale: [],
-    is_stale: BitSet.new(),
-  }
-
-  heap.reindex(0)
-  heap
+  var holes = Holes.new(capacity)
+  holes.set(0, capacity)
+  ElasticHeap { capacity, ring: Ring.new(capacity), holes, trims: Trims.new(scan_limit) }
 }
 
 // Places a block, at the largest size that any hole can give it. If no hole fits its minimum, this
@@ -102,13 +86,13 @@ pub fn ElasticHeap.allocate(edit self, wanted: Request) -> Allocation fails BadR
   }
 
   terms = Terms.of(wanted)
-  found = @hole_for(terms) else @cheapest_tail(terms.minimum)
+  found = @hole_for(terms) else @trims.cheapest(@ring.slots, terms.minimum)
   host = found else fail NoRoom { minimum: terms.minimum }
 
   old_size = @ring.slots[host].block.size
   slot = @ring.insert_after(host, terms)
-  @reindex(host)
-  @reindex(slot)
+  reindex(edit @holes, edit @trims, host, @ring.slots[host].block.hole)
+  reindex(edit @holes, edit @trims, slot, @ring.slots[slot].block.hole)
   Slot { block, serial, .. } = @ring.slots[slot]
   changes = @changes_since(host, old_size)
   Allocation { handle: Handle { slot, serial }, offset: block.offset, size: block.size, changes }
@@ -126,9 +110,8 @@ pub fn ElasticHeap.free(edit self, handle: Handle) -> List<Resize> fails Unknown
   heir = @ring.slots[handle.slot].previous
   old_size = @ring.slots[heir].block.size
   @ring.remove(handle.slot)
-  @holes.set(handle.slot, 0)
-  @note_stale_tail(handle.slot)
-  @reindex(heir)
+  reindex(edit @holes, edit @trims, handle.slot, 0)
+  reindex(edit @holes, edit @trims, heir, @ring.slots[heir].block.hole)
   @changes_since(heir, old_size)
 }
 
@@ -148,7 +131,7 @@ pub fn ElasticHeap.mark_in_use(edit self, handle: Handle, bytes: Int)
   size = @ring.slots[handle.slot].block.size
   if not 0 <= bytes <= size { fail OutsideBlock { bytes, size } }
   @ring.mark_in_use(handle.slot, bytes)
-  @note_stale_tail(handle.slot)
+  @trims.note_change(handle.slot)
 }
 
 // Returns where a block is now, or none if it has been freed.
@@ -165,50 +148,28 @@ pub fn ElasticHeap.has(self, handle: Handle) -> Bool {
 
 // Returns the slot whose hole a newcomer should have, or none if no hole fits its minimum.
 fn ElasticHeap.hole_for(self, terms: Terms) -> Size? {
+  claim if result is some(slot) {
+    @ring.hole_at(slot) >= terms.minimum
+  } else {
+    every slot: Int { @ring.hole_at(slot) < terms.minimum }
+  }
+
   largest = @holes.largest()
   if largest < terms.minimum { return none }
   @holes.fitting(terms.size_within(largest))
 }
 
-// Returns the slot whose block can make room for `need` bytes at the least loss.
-fn ElasticHeap.cheapest_tail(edit self, need: Int) -> Size? {
-  if @ring.slots.size <= @scan_limit { return @scan_tails(need) }
-  @refresh_tails()
-  @tails.cheapest(need)
-}
-
-fn ElasticHeap.scan_tails(self, need: Int) -> Size? {
-  var best: Size? = none, least = i128.max_value()
-  for at, slot in @ring.slots {
-    if slot.tail()?.loss(need) is some(loss) and loss < least { (best, least) = (at, loss) }
-  }
-
-  best
-}
-
-fn ElasticHeap.refresh_tails(edit self) {
-  for slot in @stale {
-    @tails.set(slot, @ring.slots[slot].tail())
-    @is_stale.remove(slot)
-  }
-
-  for slot in @slots_seen..@ring.slots.size { @tails.set(slot, @ring.slots[slot].tail()) }
-  @stale.clear()
-  @slots_seen = @ring.slots.size
-}
-
 fn ElasticHeap.changes_since(self, slot: Size, old_size: Size) -> List<Resize> {
+  proved require slot < @ring.slots.size
+  proved require @ring.is_owned(slot) or @ring.slots[slot].block.size == old_size
+
   new_size = @ring.slots[slot].block.size
   if new_size == old_size { return [] }
   [Resize { handle: Handle { slot, serial: @ring.slots[slot].serial }, old_size, new_size }]
 }
 
 // This has to follow every change to a block's size or hole.
-fn ElasticHeap.reindex(edit self, slot: Size) {
-  @holes.set(slot, @ring.slots[slot].block.hole)
-  @note_stale_tail(slot)
-}
-
-fn ElasticHeap.note_stale_tail(edit self, slot: Size) {
-  if slot < @slots_seen and @is_stale.add(slot) { @stale.push(slot) }
+inline fn reindex(edit holes: Holes, edit trims: Trims, slot: Size, hole: Size) {
+  holes.set(slot, hole)
+  trims.note_change(slot)
 }

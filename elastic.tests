@@ -188,5 +188,5 @@ test "a steady turnover of blocks needs no more bookkeeping" {
   _ = heap.allocate(Request { minimum: 10, preferred: 100, step: 1, value: 1 })
   _ = heap.allocate(Request.fixed(50))
   for _ in 0..1000 { _ = heap.free(heap.allocate(Request.fixed(5)).handle) }
-  expect heap.ring.slots.size == 4 and heap.stale.size <= 4
+  expect heap.ring.slots.size == 4 and heap.trims.stale.size <= 4
 }

@@ -5,7 +5,7 @@ must only panic explicitly
 
 import ./block { Block }
 import ./request { Terms }
-import ./tail { Tail }
+import ./tail { Tail, out_of_reach }
 
 // Each block gets the next serial number, so no two ever have the same one. A slot that nobody owns
 // has none, which is written as 0.
@@ -13,6 +13,10 @@ pub data Slot { block: Block, serial: Int, previous: Size, next: Size }
 
 pub fn Slot.tail(self) -> Tail? {
   if @serial == 0 { none } else { @block.tail() }
+}
+
+pub spec fn Slot.cost(self, need: Int) -> Int {
+  if @tail() is some(tail) { tail.cost(need) } else { out_of_reach }
 }
 
 // Slot 0 closes the ring, and holds the hole at the region's start.
@@ -54,6 +58,10 @@ pub spec fn Ring.is_owned(self, at: Int) -> Bool {
 
 pub spec fn Ring.is_linked(self, at: Int) -> Bool { at == 0 or @is_owned(at) }
 
+pub spec fn Ring.hole_at(self, at: Int) -> Int {
+  if @is_linked(at) { @slots.get(at)?.block.hole else 0 } else { 0 }
+}
+
 spec fn Ring.has_neighbors(self, at: Int) -> Bool {
   @slots.get(at) is some(slot)
     and @slots.get(slot.previous) is some(previous)
@@ -80,7 +88,7 @@ pub spec fn Ring.differs_only_at(self, before: Ring, a: Int, b: Int) -> Bool {
 }
 
 pub fn Ring.new(capacity: Size) -> Ring {
-  claim result.capacity == capacity and result.slots.size == 1
+  claim result.capacity == capacity and result.slots.size == 1 and result.hole_at(0) == capacity
 
   start = Slot { block: Block.before_region(capacity), serial: 0, previous: 0, next: 0 }
   Ring { capacity, slots: [start], last_serial: 0, vacant: [] }
@@ -88,8 +96,7 @@ pub fn Ring.new(capacity: Size) -> Ring {
 
 // Puts a new block behind the host, which is trimmed if its hole is too small. Returns its slot.
 pub fn Ring.insert_after(edit self, host: Size, terms: Terms) -> Size {
-  require host < @slots.size and (host == 0 or @slots[host].serial != 0)
-  require terms.minimum <= @slots[host].block.reach()
+  proved require @is_linked(host) and terms.minimum <= @slots[host].block.reach()
   claim @is_owned(result) and not (old self).is_linked(result)
   claim @differs_only_at(old self, host, result)
   claim @slots[result].serial == @last_serial > old @last_serial
