@@ -69,6 +69,7 @@ fn ElasticHeap.with_scan_limit(capacity: Size, scan_limit: Size) -> ElasticHeap 
 // Places a block, at the largest size that any hole can give it. If no hole fits its minimum, this
 // trims just enough for that, wherever the least value is lost.
 pub fn ElasticHeap.allocate(edit self, wanted: Request) -> Allocation fails BadRequest | NoRoom {
+  claim terminates
   claim if fails { identical(@ring.slots, old @ring.slots) }
   claim if succeeds {
     wanted.minimum <= result.size <= wanted.preferred
@@ -100,6 +101,7 @@ pub fn ElasticHeap.allocate(edit self, wanted: Request) -> Allocation fails BadR
 
 // Frees a block, and returns the growth of the block before it, if that one can use the room.
 pub fn ElasticHeap.free(edit self, handle: Handle) -> List<Resize> fails UnknownBlock {
+  claim terminates
   claim fails == not (old self).has(handle)
   claim if fails { identical(self, old self) }
   claim if succeeds {

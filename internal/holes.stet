@@ -155,21 +155,17 @@ pub fn Holes.largest(self) -> Size {
   @bins[bin][0].size
 }
 
-// BitSet.last makes no claim about its answer, so this confirms it with `first_from`, which does.
+// BitSet.last makes no claim about its answer, so this confirms it with calls that do. Only an
+// empty set should get as far as the list.
 inline fn last_of(bins: BitSet) -> Size? {
   claim if result is some(last) { bins.has(last) }
   claim every bin: Size {
     if bins.has(bin) { result is some(last) and bin <= last }
   }
 
-  var last = try (bins.first_from(bins.last() else 0) else bins.first_from(0))
-  while bins.first_from(last + 1) is some(later) {
-    invariant bins.has(last)
-
-    last = later
-  }
-
-  last
+  guess = bins.last()
+  if guess is some(last) and bins.has(last) and bins.first_from(last + 1) is none { return last }
+  bins.list().last()
 }
 
 // Returns a hole of at least this size, which is within an eighth of the tightest one.

@@ -180,7 +180,9 @@ pub fn Tails.cheapest(self, need: Int) -> Size? {
     }
   }
 
-  while @used_trees.first_from(from) is some(tree) {
+  // A `for` over the set isn't known to visit every tree. The second test is always true, and lets
+  // `stet add` see that the loop ends.
+  while @used_trees.first_from(from) is some(tree) and tree >= from {
     invariant if best.slot is some(found) {
       best.loss == @cost_of(found, need) < out_of_reach
     } else {
@@ -191,7 +193,7 @@ pub fn Tails.cheapest(self, need: Int) -> Size? {
       if @places[slot].tree < from { best.loss <= @cost_of(slot, need) }
     }
 
-    decreases @trees.size - from
+    decreases Size.largest() - from
 
     proof tree_is_searchable(self, tree, need)
     if bound_at(@trees[tree], 0, need) < best.loss { search(@trees[tree], 0, need, edit best) }
@@ -209,7 +211,7 @@ fn bound_at(nodes: [Node], at: Size, need: Int) -> i128 {
   nodes.get(at)?.bound.loss(need) else out_of_reach
 }
 
-// allow(deep-input): `at` doubles with each call, so the depth is at most 56.
+// `at` doubles with each call, so the recursion is shallow.
 fn search(nodes: [Node], at: Size, need: Int, edit best: Choice) {
   proved require at < nodes.size and need >= 0 and has_low_bounds(nodes, need)
   claim best.loss == min(old best.loss, least_cost(nodes, at, need))
@@ -218,7 +220,7 @@ fn search(nodes: [Node], at: Size, need: Int, edit best: Choice) {
   }
 
   claim terminates
-  decreases nodes.size - at
+  decreases 57 - (at + 1).bit_width()
 
   if nodes[at].tail.loss(need) is some(loss) and loss < best.loss {
     best = Choice { slot: nodes[at].slot, loss }
