@@ -52,9 +52,17 @@ pub unique type ElasticHeap { pub readonly capacity: Size, ring: Ring, holes: Ho
   claim @ring.capacity == @capacity and @holes.capacity == @capacity
   claim every slot: Int { @holes.size_of(slot) == @ring.hole_at(slot) }
   claim @trims.follows(@ring.slots)
+  // Once a block has been freed, its handle never names another.
+  claim every method {
+    every gone: Handle {
+      if (old self).has_expired(gone) { @has_expired(gone) }
+    }
+  }
 
 // Makes a heap for a region of `capacity` bytes.
 pub fn ElasticHeap.new(capacity: Size) -> ElasticHeap {
+  claim result.capacity == capacity and every handle: Handle { not result.has(handle) }
+
   // In bench/, an index of the tails starts to pay for its upkeep at about a thousand blocks.
   ElasticHeap.with_scan_limit(capacity, 1000)
 }
@@ -70,19 +78,26 @@ fn ElasticHeap.with_scan_limit(capacity: Size, scan_limit: Size) -> ElasticHeap 
 // trims just enough for that, wherever the least value is lost.
 pub fn ElasticHeap.allocate(edit self, wanted: Request) -> Allocation fails BadRequest | NoRoom {
   claim terminates
-  claim if fails { identical(@ring.slots, old @ring.slots) }
+  claim (fails BadRequest) == not wanted.is_valid()
+  claim if fails { identical(@ring, old @ring) }
+
+  // The handle is a new one, and names the block that was asked for and returned.
   claim if succeeds {
-    wanted.minimum <= result.size <= wanted.preferred
-      and (result.size - wanted.minimum) % wanted.step == 0
+    not (old self).has(result.handle)
+      and not (old self).has_expired(result.handle)
+      and @get(result.handle) == Extent { offset: result.offset, size: result.size, in_use: 0 }
+      and @request_of(result.handle) is some(request)
+      and request.is_rounded_from(wanted)
+      and wanted.allows(result.size)
   }
+
+  // Nothing happens to any other block but the trim that's reported.
+  claim if succeeds { @changed_only(old self, result.handle, result.changes) }
 
   // Nobody is told to give up bytes that they had marked, or any of their minimum.
   claim if succeeds {
     every change in result.changes {
-      (old @ring.slots).get(change.handle.slot) is some(slot)
-        and change.old_size == slot.block.size > change.new_size
-        and change.new_size >= slot.block.in_use
-        and slot.block.terms.allows(change.new_size)
+      change.new_size < change.old_size and (old self).could_keep(change.handle, change.new_size)
     }
   }
 
@@ -104,6 +119,10 @@ pub fn ElasticHeap.free(edit self, handle: Handle) -> List<Resize> fails Unknown
   claim terminates
   claim fails == not (old self).has(handle)
   claim if fails { identical(self, old self) }
+  claim if succeeds { @has_expired(handle) }
+
+  // Nothing happens to any other block but the growth that's reported.
+  claim if succeeds { @changed_only(old self, handle, result) }
   claim if succeeds {
     every change in result { change.new_size > change.old_size }
   }
@@ -121,12 +140,16 @@ pub fn ElasticHeap.free(edit self, handle: Handle) -> List<Resize> fails Unknown
 // takes them. Call it before you write there: it fails if the block has become smaller than that.
 pub fn ElasticHeap.mark_in_use(edit self, handle: Handle, bytes: Int)
     fails UnknownBlock | OutsideBlock {
-  claim succeeds
-    == ((old self).has(handle) and 0 <= bytes <= old @ring.slots[handle.slot].block.size)
+  claim succeeds == ((old self).get(handle) is some(block) and 0 <= bytes <= block.size)
+  claim if fails { identical(self, old self) }
+
+  // Nothing changes but this block's mark.
   claim if succeeds {
-    @ring.slots[handle.slot].block.in_use == bytes
-  } else {
-    identical(self, old self)
+    (old self).get(handle) is some(was)
+      and @get(handle) is some(now)
+      and (now.offset, now.size, now.in_use) == (was.offset, was.size, bytes)
+      and @request_of(handle) == (old self).request_of(handle)
+      and @changed_only(old self, handle, [])
   }
 
   if not @has(handle) { fail UnknownBlock {} }
@@ -138,6 +161,16 @@ pub fn ElasticHeap.mark_in_use(edit self, handle: Handle, bytes: Int)
 
 // Returns where a block is now, or none if it has been freed.
 pub fn ElasticHeap.get(self, handle: Handle) -> Extent? {
+  claim (result is not none) == @has(handle)
+
+  // The block is inside the region, has all of its marked bytes, and is a size that was asked for.
+  claim if result is some(block) {
+    block.offset + block.size <= @capacity
+      and block.in_use <= block.size
+      and @request_of(handle) is some(request)
+      and request.allows(block.size)
+  }
+
   if not @has(handle) { return none }
   block = @ring.slots[handle.slot].block
   Extent { offset: block.offset, size: block.size, in_use: block.in_use }
@@ -174,4 +207,60 @@ fn ElasticHeap.changes_since(self, slot: Size, old_size: Size) -> List<Resize> {
 inline fn reindex(edit holes: Holes, edit trims: Trims, slot: Size, hole: Size) {
   holes.set(slot, hole)
   trims.note_change(slot)
+}
+
+// The claims above are written in these terms, which are never compiled.
+
+// The request that a block was allocated for, with its preferred size rounded down to a whole step.
+pub spec fn ElasticHeap.request_of(self, handle: Handle) -> Request? {
+  if not @has(handle) { return none }
+  terms = @ring.slots[handle.slot].block.terms
+  Request { minimum: terms.minimum, preferred: terms.largest, step: terms.step, value: terms.value }
+}
+
+// Says that a handle names no block, and is too old for the heap to give it out.
+pub spec fn ElasticHeap.has_expired(self, handle: Handle) -> Bool {
+  not @has(handle) and handle.serial <= @ring.last_serial
+}
+
+// Says that a block has some of the `size` bytes at `start`.
+pub spec fn ElasticHeap.is_in_the_way(self, handle: Handle, start: Int, size: Int) -> Bool {
+  @get(handle) is some(block) and block.offset < start + size and start < block.offset + block.size
+}
+
+// Says that a block could be this size, and still have its minimum and its marked bytes.
+pub spec fn ElasticHeap.could_keep(self, handle: Handle, size: Int) -> Bool {
+  @get(handle) is some(block)
+    and @request_of(handle) is some(request)
+    and request.allows(size)
+    and size >= block.in_use
+}
+
+// Says that apart from `subject`, the same handles name the same blocks as before, and that
+// `changes` is exactly how their sizes differ.
+pub spec fn ElasticHeap.changed_only(
+  self,
+  before: ElasticHeap,
+  subject: Handle,
+  changes: [Resize],
+) -> Bool {
+  @capacity == before.capacity
+    and changes.size <= 1
+    and (every change in changes {
+      change.handle != subject
+        and before.get(change.handle)?.size == change.old_size
+        and @get(change.handle)?.size == change.new_size
+    })
+    and every other: Handle {
+      if other != subject {
+        @request_of(other) == before.request_of(other)
+          and if before.get(other) is some(was) {
+            @get(other) is some(now)
+              and (now.offset, now.in_use) == (was.offset, was.in_use)
+              and (now.size == was.size or any change in changes { change.handle == other })
+          } else {
+            @get(other) is none
+          }
+      }
+    }
 }

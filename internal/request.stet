@@ -12,6 +12,21 @@ pub fn Request.fixed(size: Int) -> Request {
   Request { minimum: size, preferred: size, step: 1, value: 0 }
 }
 
+pub spec fn Request.is_valid(self) -> Bool {
+  1 <= @minimum <= @preferred and @step >= 1 and @value >= 0
+}
+
+pub spec fn Request.allows(self, size: Int) -> Bool {
+  @step >= 1 and @minimum <= size <= @preferred and (size - @minimum) % @step == 0
+}
+
+// Says that this is the other request, with its preferred size rounded down to a whole step.
+pub spec fn Request.is_rounded_from(self, other: Request) -> Bool {
+  self == Request { ..other, preferred: @preferred }
+    and other.allows(@preferred)
+    and @preferred + @step > other.preferred
+}
+
 pub type BadRequest = minimum_below_one | preferred_below_minimum | step_below_one | negative_value
 
 pub BadRequest is Shown {
@@ -36,9 +51,7 @@ pub type Terms {
   claim (@largest - @minimum) % @step == 0
 
 pub fn Terms.of(request: Request) -> Terms fails BadRequest {
-  claim succeeds
-    == (1 <= request.minimum <= request.preferred and request.step >= 1 and request.value >= 0)
-
+  claim succeeds == request.is_valid()
   claim if succeeds {
     result.minimum == request.minimum
       and result.step == request.step

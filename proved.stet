@@ -1,0 +1,57 @@
+// Laws about several blocks or several calls. They use only what a program that imports the package
+// can see. This file has no `pub module` line, so it's only here for its proofs.
+
+import ./elastic { ElasticHeap, Handle, Request }
+
+pub proof fn no_byte_is_in_two_blocks(heap: ElasticHeap, a: Handle, b: Handle) {
+  claim if a != b and heap.get(a) is some(first) and heap.get(b) is some(second) {
+    first.offset + first.size <= second.offset or second.offset + second.size <= first.offset
+  }
+}
+
+pub type Call = allocate(Request) | free(Handle) | mark_in_use(Handle, Int)
+
+// Whatever other owners do, and whether or not it's refused, my handle names my block. It's where
+// it was, with its minimum and all the bytes that I marked.
+pub fn others_cannot_harm_my_block(edit heap: ElasticHeap, mine: Handle, calls: [Call]) {
+  claim is_intact(heap, old heap, mine)
+
+  for call in calls {
+    invariant is_intact(heap, old heap, mine)
+
+    match call {
+      :allocate(request) => _ = heap.allocate(request) catch _ { continue }
+      :free(handle) => if handle != mine {
+        _ = heap.free(handle) catch _ { continue }
+      }
+      :mark_in_use(handle, bytes) => if handle != mine {
+        heap.mark_in_use(handle, bytes) catch _ { continue }
+      }
+    }
+  }
+}
+
+spec fn is_intact(heap: ElasticHeap, before: ElasticHeap, mine: Handle) -> Bool {
+  if before.get(mine) is some(was) and before.request_of(mine) is some(request) {
+    heap.get(mine) is some(now)
+      and heap.request_of(mine) == request
+      and (now.offset, now.in_use) == (was.offset, was.in_use)
+      and now.size >= max(request.minimum, was.in_use)
+  }
+}
+
+// A handle that has been freed can't reach the block that later has its slot or its bytes.
+pub fn a_freed_handle_stays_dead(edit heap: ElasticHeap, gone: Handle, calls: [Call]) {
+  claim if (old heap).has(gone) { heap.get(gone) is none }
+
+  _ = heap.free(gone) catch _ { return }
+  for call in calls {
+    invariant heap.has_expired(gone)
+
+    match call {
+      :allocate(request) => _ = heap.allocate(request) catch _ { continue }
+      :free(handle) => _ = heap.free(handle) catch _ { continue }
+      :mark_in_use(handle, bytes) => heap.mark_in_use(handle, bytes) catch _ { continue }
+    }
+  }
+}
