@@ -101,6 +101,19 @@ pub fn ElasticHeap.allocate(edit self, wanted: Request) -> Allocation fails BadR
     }
   }
 
+  // If the minimum fits anywhere as things are, the request is met and nobody is trimmed.
+  claim every start: Size {
+    if wanted.is_valid() and (old self).is_free(start, wanted.minimum) {
+      succeeds and result.changes == []
+    }
+  }
+
+  // No free room could have given it another step that it wants.
+  claim if succeeds and result.size + wanted.step <= wanted.preferred {
+    every start: Size { not (old self).is_free(start, result.size + wanted.step) }
+  }
+
+  proof free_room_is_in_a_hole(self)
   terms = Terms.of(wanted)
   found = @hole_for(terms) else @trims.cheapest(@ring.slots, terms.minimum)
   host = found else fail NoRoom { minimum: terms.minimum }
@@ -110,6 +123,11 @@ pub fn ElasticHeap.allocate(edit self, wanted: Request) -> Allocation fails BadR
   reindex(edit @holes, edit @trims, host, @ring.slots[host].block.hole)
   reindex(edit @holes, edit @trims, slot, @ring.slots[slot].block.hole)
   Slot { block, serial, .. } = @ring.slots[slot]
+  prove block.size == terms.largest
+      or every other: Int { (old self).ring.hole_at(other) < block.size + terms.step } by {
+    if block.size != terms.largest { prove terms.allows(block.size + terms.step) }
+  }
+
   changes = @changes_since(host, old_size)
   Allocation { handle: Handle { slot, serial }, offset: block.offset, size: block.size, changes }
 }
@@ -184,7 +202,9 @@ pub fn ElasticHeap.has(self, handle: Handle) -> Bool {
 // Returns the slot whose hole a newcomer should have, or none if no hole fits its minimum.
 fn ElasticHeap.hole_for(self, terms: Terms) -> Size? {
   claim if result is some(slot) {
-    @ring.hole_at(slot) >= terms.minimum
+    @ring.hole_at(slot) >= terms.minimum and every other: Int {
+      terms.is_no_better(@ring.hole_at(other), @ring.hole_at(slot))
+    }
   } else {
     every slot: Int { @ring.hole_at(slot) < terms.minimum }
   }
@@ -209,6 +229,18 @@ inline fn reindex(edit holes: Holes, edit trims: Trims, slot: Size, hole: Size) 
   trims.note_change(slot)
 }
 
+// Between calls, a block that wants another step never has room for it.
+pub proof fn blocks_grow_when_they_can(heap: ElasticHeap, handle: Handle) {
+  claim if heap.get(handle) is some(block) and heap.request_of(handle) is some(request) {
+    block.size == request.preferred or not heap.is_free(block.offset + block.size, request.step)
+  }
+
+  if heap.has(handle) {
+    slot = heap.ring.slots[handle.slot]
+    block_is_in_the_way(heap, slot.next, slot.block.end(), slot.block.terms.step)
+  }
+}
+
 // The claims above are written in these terms, which are never compiled.
 
 // The request that a block was allocated for, with its preferred size rounded down to a whole step.
@@ -226,6 +258,12 @@ pub spec fn ElasticHeap.has_expired(self, handle: Handle) -> Bool {
 // Says that a block has some of the `size` bytes at `start`.
 pub spec fn ElasticHeap.is_in_the_way(self, handle: Handle, start: Int, size: Int) -> Bool {
   @get(handle) is some(block) and block.offset < start + size and start < block.offset + block.size
+}
+
+// Says that the `size` bytes at `start` are inside the region, and that no block has any of them.
+pub spec fn ElasticHeap.is_free(self, start: Int, size: Int) -> Bool {
+  0 <= start <= @capacity - size
+    and every handle: Handle { not @is_in_the_way(handle, start, size) }
 }
 
 // Says that a block could be this size, and still have its minimum and its marked bytes.
@@ -263,4 +301,37 @@ pub spec fn ElasticHeap.changed_only(
           }
       }
     }
+}
+
+spec fn ElasticHeap.handle_at(self, slot: Size) -> Handle {
+  require @ring.is_owned(slot)
+  claim @has(result)
+
+  Handle { slot, serial: @ring.slots[slot].serial }
+}
+
+proof fn block_is_in_the_way(heap: ElasticHeap, slot: Int, start: Int, size: Int) {
+  claim if heap.ring.is_owned(slot) and heap.ring.slots[slot].block.overlaps(start, size) {
+    not heap.is_free(start, size)
+  }
+
+  if heap.ring.is_owned(slot) and heap.ring.slots[slot].block.overlaps(start, size) {
+    prove heap.is_in_the_way(heap.handle_at(slot), start, size)
+  }
+}
+
+proof fn free_room_is_in_a_hole(heap: ElasticHeap) {
+  claim every start: Size {
+    every size: Size {
+      if size >= 1 and heap.is_free(start, size) {
+        heap.ring.hole_at(heap.ring.slot_holding(start, 0)) >= size
+      }
+    }
+  } by {
+    if size >= 1 and heap.is_free(start, size) {
+      host = heap.ring.slot_holding(start, 0)
+      block_is_in_the_way(heap, host, start, size)
+      block_is_in_the_way(heap, heap.ring.slots[host].next, start, size)
+    }
+  }
 }

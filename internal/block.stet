@@ -100,6 +100,10 @@ pub fn Block.make_room(edit self, need: Int) -> Size {
 // Where the hole behind the block ends.
 pub spec fn Block.limit(self) -> Int { @offset + @size + @hole }
 
+pub spec fn Block.overlaps(self, start: Int, size: Int) -> Bool {
+  @offset < start + size and start < @offset + @size
+}
+
 pub spec fn Block.is_apart_from(self, other: Block) -> Bool {
   @limit() <= other.offset or other.limit() <= @offset
 }

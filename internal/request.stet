@@ -71,11 +71,19 @@ pub spec fn Terms.allows(self, size: Int) -> Bool {
   @minimum <= size <= @largest and (size - @minimum) % @step == 0
 }
 
+// Says that every size of these terms that fits in `room` fits in `other` too.
+pub spec fn Terms.is_no_better(self, room: Int, other: Int) -> Bool {
+  every size: Size {
+    if @allows(size) and size <= room { size <= other }
+  }
+}
+
 // Returns the largest size that these terms allow in this much room.
 pub fn Terms.size_within(self, room: Size) -> Size {
   require room >= @minimum
   claim @allows(result) and result <= room
   claim result == @largest or result + @step > room
+  claim @is_no_better(room, result)
 
   if room >= @largest { @largest } else { room - (room - @minimum) % @step }
 }

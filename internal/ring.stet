@@ -62,7 +62,7 @@ pub spec fn Ring.hole_at(self, at: Int) -> Int {
   if @is_linked(at) { @slots.get(at)?.block.hole else 0 } else { 0 }
 }
 
-spec fn Ring.has_neighbors(self, at: Int) -> Bool {
+pub spec fn Ring.has_neighbors(self, at: Int) -> Bool {
   @slots.get(at) is some(slot)
     and @slots.get(slot.previous) is some(previous)
     and @slots.get(slot.next) is some(next)
@@ -71,6 +71,16 @@ spec fn Ring.has_neighbors(self, at: Int) -> Bool {
     and previous.next == at
     and next.previous == at
     and slot.block.limit() == if slot.next == 0 { @capacity } else { next.block.offset }
+}
+
+// The slot whose block or hole has a byte of the region, found by walking the ring from `from`.
+// There's always one, so the recorded holes are all the free room that there is.
+pub spec fn Ring.slot_holding(self, byte: Int, from: Int) -> Int {
+  require @is_linked(from) and @slots[from].block.offset <= byte < @capacity
+  decreases @capacity - @slots[from].block.offset
+  claim @is_linked(result) and @slots[result].block.offset <= byte < @slots[result].block.limit()
+
+  if byte < @slots[from].block.limit() { from } else { @slot_holding(byte, @slots[from].next) }
 }
 
 // Says that all but two slots have the blocks and owners that they had before.
