@@ -7,10 +7,12 @@ pub module
 
 must only panic explicitly
 
+import ./internal/block { shrinking_costs_no_less, trim_loses_its_cost }
 import ./internal/holes { Holes }
 import ./internal/request { Terms }
 import ./internal/ring { Ring, Slot }
-import ./internal/trims { Trims }
+import ./internal/tail { out_of_reach }
+import ./internal/trims { Trims, is_cheapest }
 
 pub type Request = request.Request
 pub type BadRequest = request.BadRequest
@@ -113,9 +115,28 @@ pub fn ElasticHeap.allocate(edit self, wanted: Request) -> Allocation fails BadR
     every start: Size { not (old self).is_free(start, result.size + wanted.step) }
   }
 
+  // It's refused for lack of room only if no trims, of any blocks, could clear a place for it.
+  claim if fails NoRoom(_) {
+    every start: Size { not (old self).could_clear(start, wanted.minimum) }
+  }
+
+  // The place that it gets is such a place, and was free already if nobody is trimmed.
+  claim if succeeds {
+    (old self).could_clear(result.offset, result.size)
+      and (result.changes != [] or (old self).is_free(result.offset, result.size))
+  }
+
+  // Anywhere else that it could have gone, the block in the way would have lost at least as much.
+  claim if succeeds {
+    every change in result.changes {
+      (old self).is_least_loss((old self).loss(change.handle, change.new_size), wanted.minimum)
+    }
+  }
+
   proof free_room_is_in_a_hole(self)
   terms = Terms.of(wanted)
   found = @hole_for(terms) else @trims.cheapest(@ring.slots, terms.minimum)
+  proof search_covers_every_place(old self, terms.minimum, found)
   host = found else fail NoRoom { minimum: terms.minimum }
 
   old_size = @ring.slots[host].block.size
@@ -129,6 +150,14 @@ pub fn ElasticHeap.allocate(edit self, wanted: Request) -> Allocation fails BadR
   }
 
   changes = @changes_since(host, old_size)
+  proof trim_loses_its_cost((old @ring).slots[host].block, @ring.slots[host].block, terms.minimum)
+  prove every handle: Handle {
+    if (old self).is_in_the_way(handle, block.offset, block.size) {
+      handle.slot == host
+        and (old self).could_make_way(handle, @ring.slots[host].block.size, block.offset)
+    }
+  }
+
   Allocation { handle: Handle { slot, serial }, offset: block.offset, size: block.size, changes }
 }
 
@@ -274,6 +303,44 @@ pub spec fn ElasticHeap.could_keep(self, handle: Handle, size: Int) -> Bool {
     and size >= block.in_use
 }
 
+// Says that a block could be trimmed to this size, and would then end by `start`.
+pub spec fn ElasticHeap.could_make_way(self, handle: Handle, size: Int, start: Int) -> Bool {
+  @could_keep(handle, size) and @get(handle) is some(block) and block.offset + size <= start
+}
+
+// Says that the `size` bytes at `start` would be free, if every block in the way were trimmed.
+pub spec fn ElasticHeap.could_clear(self, start: Int, size: Int) -> Bool {
+  0 <= start <= @capacity - size and every handle: Handle {
+    if @is_in_the_way(handle, start, size) {
+      any kept: Size { @could_make_way(handle, kept, start) }
+    }
+  }
+}
+
+// The value of the steps that a block would lose, if it were trimmed to this size.
+pub spec fn ElasticHeap.loss(self, handle: Handle, size: Int) -> Int {
+  if @get(handle) is some(block) and @request_of(handle) is some(request) {
+    request.value * ((block.size - size) / request.step)
+  } else {
+    0
+  }
+}
+
+// Says that no trim that clears a place for `size` bytes would lose less than this.
+pub spec fn ElasticHeap.is_least_loss(self, loss: Int, size: Int) -> Bool {
+  every start: Size {
+    every handle: Handle {
+      every kept: Size {
+        if @could_clear(start, size)
+            and @is_in_the_way(handle, start, size)
+            and @could_make_way(handle, kept, start) {
+          loss <= @loss(handle, kept)
+        }
+      }
+    }
+  }
+}
+
 // Says that apart from `subject`, the same handles name the same blocks as before, and that
 // `changes` is exactly how their sizes differ.
 pub spec fn ElasticHeap.changed_only(
@@ -332,6 +399,95 @@ proof fn free_room_is_in_a_hole(heap: ElasticHeap) {
       host = heap.ring.slot_holding(start, 0)
       block_is_in_the_way(heap, host, start, size)
       block_is_in_the_way(heap, heap.ring.slots[host].next, start, size)
+    }
+  }
+}
+
+// A block keeps its first byte, so a place that could be cleared never reaches the next block.
+proof fn place_is_behind_one_block(heap: ElasticHeap, start: Size, size: Int) {
+  require size >= 1 and heap.could_clear(start, size)
+
+  spec host = heap.ring.slot_holding(start, 0)
+  claim start + size <= heap.ring.slots[host].block.limit()
+
+  next = heap.ring.slots[host].next
+  if start + size > heap.ring.slots[host].block.limit() {
+    prove heap.ring.is_owned(next)
+    prove heap.is_in_the_way(heap.handle_at(next), start, size)
+  }
+}
+
+// So any trim for that place loses at least what the search reckons for that block.
+proof fn trim_costs_no_less(heap: ElasticHeap, start: Size, size: Int, handle: Handle, kept: Size) {
+  require size >= 1
+  claim if heap.could_clear(start, size)
+      and heap.is_in_the_way(handle, start, size)
+      and heap.could_make_way(handle, kept, start) {
+    heap.ring.slots[handle.slot].cost(size) <= heap.loss(handle, kept)
+      and heap.ring.slots[handle.slot].cost(size) < out_of_reach
+  }
+
+  if heap.could_clear(start, size)
+      and heap.is_in_the_way(handle, start, size)
+      and heap.could_make_way(handle, kept, start) {
+    place_is_behind_one_block(heap, start, size)
+    prove heap.ring.slot_holding(start, 0) == handle.slot
+    shrinking_costs_no_less(heap.ring.slots[handle.slot].block, kept, size)
+  }
+}
+
+proof fn place_has_a_host(heap: ElasticHeap, start: Size, size: Int) {
+  require size >= 1 and heap.could_clear(start, size)
+
+  spec host = heap.ring.slot_holding(start, 0)
+  claim heap.ring.hole_at(host) >= size or heap.ring.slots[host].cost(size) < out_of_reach
+
+  place_is_behind_one_block(heap, start, size)
+  if heap.ring.hole_at(host) < size {
+    handle = heap.handle_at(host)
+    prove heap.is_in_the_way(handle, start, size)
+    prove every kept: Size {
+      if heap.could_make_way(handle, kept, start) {
+        heap.ring.slots[host].cost(size) < out_of_reach
+      }
+    } by {
+      trim_costs_no_less(heap, start, size, handle, kept)
+    }
+  }
+}
+
+// When no hole fits, the search of tails has weighed every place that a newcomer could go.
+proof fn search_covers_every_place(heap: ElasticHeap, size: Int, found: Size?) {
+  require size >= 1
+  claim if (every slot: Int { heap.ring.hole_at(slot) < size })
+      and is_cheapest(found, heap.ring.slots, size) {
+    if found is some(host) {
+      heap.is_least_loss(heap.ring.slots[host].cost(size), size)
+    } else {
+      every start: Size { not heap.could_clear(start, size) }
+    }
+  }
+
+  if (every slot: Int { heap.ring.hole_at(slot) < size })
+      and is_cheapest(found, heap.ring.slots, size) {
+    if found is some(host) {
+      prove every start: Size {
+        every handle: Handle {
+          every kept: Size {
+            if heap.could_clear(start, size)
+                and heap.is_in_the_way(handle, start, size)
+                and heap.could_make_way(handle, kept, start) {
+              heap.ring.slots[host].cost(size) <= heap.loss(handle, kept)
+            }
+          }
+        }
+      } by {
+        trim_costs_no_less(heap, start, size, handle, kept)
+      }
+    } else {
+      prove every start: Size { not heap.could_clear(start, size) } by {
+        place_has_a_host(heap, start, size)
+      }
     }
   }
 }

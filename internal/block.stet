@@ -4,7 +4,7 @@
 must only panic explicitly
 
 import ./request { Request, Terms }
-import ./tail { Tail }
+import ./tail { Tail, out_of_reach }
 
 // The largest Size, and so the largest region.
 const max_capacity = 1 << 56
@@ -131,4 +131,31 @@ pub spec fn Block.made_room(self, before: Block, need: Int) -> Bool {
     and @hole == 0
     and room >= need
     and if need <= before.hole { @size == before.size } else { room - @terms.step < need }
+}
+
+// The value of the steps that the block would lose, if it were trimmed to this size.
+pub spec fn Block.loss(self, size: Int) -> Int { @terms.value * ((@size - size) / @terms.step) }
+
+// A tail's cost is the least that any trim could lose in making that much room.
+pub proof fn shrinking_costs_no_less(block: Block, size: Int, need: Int) {
+  require need >= 1 and block.terms.allows(size) and block.in_use <= size <= block.size
+  require size + need <= block.span()
+  claim block.tail().cost(need) <= block.loss(size) and block.tail().cost(need) < out_of_reach
+
+  step = block.terms.step
+  prove size >= block.floor
+  prove (block.size - size) % step == 0
+  prove (max(need - block.hole, 0) + step - 1) / step <= (block.size - size) / step
+  prove block.tail().loss(need) is not none
+}
+
+// And it's exactly what `make_room` loses.
+pub proof fn trim_loses_its_cost(before: Block, after: Block, need: Int) {
+  require need >= 1 and after.made_room(before, need)
+  claim before.loss(after.size) == before.tail().cost(need)
+
+  step = before.terms.step
+  prove need <= before.reach()
+  prove (before.size - after.size) % step == 0
+  prove (max(need - before.hole, 0) + step - 1) / step == (before.size - after.size) / step
 }
