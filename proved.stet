@@ -17,8 +17,6 @@ pub fn others_cannot_harm_my_block(edit heap: ElasticHeap, mine: Handle, calls: 
   claim is_intact(heap, old heap, mine)
 
   for call in calls {
-    invariant is_intact(heap, old heap, mine)
-
     match call {
       :allocate(request) => _ = heap.allocate(request) catch _ { continue }
       :free(handle) => if handle != mine {

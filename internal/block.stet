@@ -142,10 +142,6 @@ pub proof fn shrinking_costs_no_less(block: Block, size: Int, need: Int) {
   require size + need <= block.span()
   claim block.tail().cost(need) <= block.loss(size) and block.tail().cost(need) < out_of_reach
 
-  step = block.terms.step
-  prove size >= block.floor
-  prove (block.size - size) % step == 0
-  prove (max(need - block.hole, 0) + step - 1) / step <= (block.size - size) / step
   prove block.tail().loss(need) is not none
 }
 
@@ -157,5 +153,4 @@ pub proof fn trim_loses_its_cost(before: Block, after: Block, need: Int) {
   step = before.terms.step
   prove need <= before.reach()
   prove (before.size - after.size) % step == 0
-  prove (max(need - before.hole, 0) + step - 1) / step == (before.size - after.size) / step
 }

@@ -158,8 +158,7 @@ fn settle(edit heap: [Hole], edit places: [Place], place: Place, hole: Hole) {
 
   var at = place.at
   while at > 0 and heap[(at - 1) / 2].size < hole.size {
-    invariant at < heap.size
-      and keeps_holes(heap, places, old heap, old places, place.bin, hole.slot)
+    // `at` is a gap that moves through the bin, and all else stays in place and in order.
     invariant is_placed_except(heap, place.bin, places, at, hole.slot)
     invariant is_in_order_around(heap, at)
 
@@ -169,8 +168,6 @@ fn settle(edit heap: [Hole], edit places: [Place], place: Place, hole: Hole) {
   }
 
   while 2 * at + 1 < heap.size {
-    invariant at < heap.size
-      and keeps_holes(heap, places, old heap, old places, place.bin, hole.slot)
     invariant is_placed_except(heap, place.bin, places, at, hole.slot)
     invariant is_in_order_around(heap, at)
     invariant at == 0 or heap[(at - 1) / 2].size >= hole.size

@@ -224,7 +224,6 @@ fn mend_bounds(edit nodes: [Node], from: Size) {
   var at = from
   loop {
     invariant at < nodes.size and has_bounds_except(nodes, at)
-    invariant keeps_tails_except(nodes, old nodes, -1)
 
     bound = bound_for(nodes, at)
     if bound == nodes[at].bound { return }

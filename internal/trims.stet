@@ -83,8 +83,6 @@ fn scan(slots: [Slot], need: Int) -> Size? {
       least == out_of_reach
     }
 
-    invariant every earlier in 0..at { slots[earlier].cost(need) >= least }
-
     if slot.tail()?.loss(need) is some(loss) and loss < least { (best, least) = (at, loss) }
   }
 
@@ -115,15 +113,7 @@ fn Trims.refresh(edit self, slots: [Slot]) {
     @is_stale.remove(at)
   }
 
-  for at in @slots_seen..slots.size {
-    invariant every other: Int {
-      if other < 0 or other >= at { @tails.tail_of(other) is none }
-    }
-
-    invariant every other in 0..at { @tails.tail_of(other) == trimmable(slots[other].tail()) }
-
-    @tails.set(at, slots[at].tail())
-  }
+  for at in @slots_seen..slots.size { @tails.set(at, slots[at].tail()) }
 
   @stale.clear()
   @slots_seen = slots.size

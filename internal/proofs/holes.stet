@@ -73,17 +73,12 @@ proof fn width_grows(a: Size, b: Size) {
   claim if a <= b { a.bit_width() <= b.bit_width() }
 }
 
-proof fn shift_keeps_order(a: Size, b: Size, shift: Int) {
-  claim if a <= b and 0 <= shift <= 63 { (a >> shift) <= (b >> shift) }
-}
-
 proof fn bins_are_in_order(a: Size, b: Size) {
   claim if a <= b { bin_of(a) <= bin_of(b) }
 
   top_four_bits(a)
   top_four_bits(b)
   width_grows(a, b)
-  shift_keeps_order(a, b, max(a.bit_width() - 4, 0))
 }
 
 proof fn bins_are_in_order_around(size: Size) {

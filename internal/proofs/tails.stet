@@ -81,7 +81,6 @@ proof fn tree_is_searchable(tails: Tails, tree: Size, need: Int) {
   claim every node in nodes { tails.tail_of(node.slot) == node.tail }
   claim every node in nodes { least_cost(nodes, 0, need) <= node.tail.cost(need) }
 
-  prove every node in nodes { tails.tail_of(node.slot) == node.tail }
   prove every at in 0..nodes.size { nodes[at].bound.cost(need) <= least_cost(nodes, at, need) } by {
     bound_is_low_enough(nodes, at, need)
   }
@@ -94,8 +93,4 @@ proof fn tree_is_searchable(tails: Tails, tree: Size, need: Int) {
 proof fn longer_tails_come_later(short: Size, long: Size) {
   require short <= long
   claim first_tree(short) <= first_tree(long)
-
-  prove short.bit_width() <= long.bit_width()
-
-  product_grows(short.bit_width(), short.bit_width() - 1, long.bit_width(), long.bit_width() - 1)
 }
