@@ -190,6 +190,7 @@ pub fn ElasticHeap.free(edit self, handle: Handle) -> List<Resize> fails Unknown
 pub fn ElasticHeap.mark_in_use(edit self, handle: Handle, bytes: Int)
     fails UnknownBlock | OutsideBlock {
   claim succeeds == ((old self).get(handle) is some(block) and 0 <= bytes <= block.size)
+  claim (fails UnknownBlock) == not (old self).has(handle)
   claim if fails { identical(self, old self) }
 
   // Nothing changes but this block's mark.

@@ -34,3 +34,7 @@ test "a mark keeps the whole step that it ends in" {
   block.mark_in_use(marked)
   expect block.reach() == reach
 }
+
+test "nothing is lost if the hole is enough" {
+  expect [0, 1, 4].map(need => sample(30).tail().loss(need)) == [0, 0, 0]
+}

@@ -9,6 +9,9 @@ pub data Request { minimum: Int, preferred: Int, step: Int, value: Int }
 
 // Asks for a block that never changes size.
 pub fn Request.fixed(size: Int) -> Request {
+  claim every other: Int { result.allows(other) == (other == size) }
+  claim result.is_valid() == (size >= 1)
+
   Request { minimum: size, preferred: size, step: 1, value: 0 }
 }
 

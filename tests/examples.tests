@@ -185,3 +185,36 @@ test "numbers of any size overflow nothing" (capacity: Size, wishes: List<Wish>)
   for handle in handles { _ = heap.free(handle) }
   if capacity > 0 { expect heap.allocate(Request.fixed(capacity)).offset == 0 }
 }
+
+test "a refusal says what was wrong" {
+  (request, message) = each(
+    (stretchy(0, 5, 1), "a block's minimum must be at least one byte"),
+    (stretchy(5, 4, 1), "a block's preferred size can't be less than its minimum"),
+    (stretchy(1, 5, 0), "a block's step must be at least one byte"),
+    (stretchy(1, 5, 1, value: -1), "a step's value can't be negative"),
+    (stretchy(11, 20, 1), "there's no room for a block of 11 bytes"),
+  )
+
+  var heap = ElasticHeap.new(10)
+  expect ("{heap.allocate(request).size} bytes" catch problem { "{problem}" }) == message
+}
+
+expect "{UnknownBlock {}}" == "the handle doesn't name a block in this heap"
+expect "{OutsideBlock { bytes: 41, size: 40 }}" == "can't mark 41 bytes in a block of 40"
+
+test "a handle from a larger heap is refused" {
+  var large = ElasticHeap.new(10), small = ElasticHeap.new(10)
+  foreign = [1, 1, 1].map(size => large.allocate(Request.fixed(size)).handle)[2]
+  _ = small.allocate(Request.fixed(1))
+  expect small.get(foreign) is none
+  expect small.free(foreign) fails UnknownBlock {}
+  expect small.mark_in_use(foreign, 0) fails UnknownBlock {}
+}
+
+test "among equal losses, the same calls trim the same blocks" {
+  count = each(10, 1500)
+  var first = ElasticHeap.new(count * 16), second = ElasticHeap.new(count * 16)
+  for _ in 0..2 * count {
+    expect first.allocate(stretchy(8, 16, 8)) == second.allocate(stretchy(8, 16, 8))
+  }
+}
