@@ -85,6 +85,7 @@ fn World.allocate(edit self, request: Request) {
   @apply(placed.changes)
   holes = @holes().filter(hole => hole >= request.minimum)
   at = @owners.count(owner => owner.offset < placed.offset)
+  expect placed.offset == @start_of(at) - @holes()[at]
   expect placed.size == holes.map(hole => size_in(request, hole)).max()
   expect holes.filter(hole => hole >= placed.size).min() is some(tightest)
     and @holes()[at] <= tightest + tightest / 8
