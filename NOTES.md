@@ -13,6 +13,7 @@
 5. When somebody has to be trimmed, the least value is lost, and a newcomer is refused only if no trim can make room for it.
 6. My block grows back as soon as there's room behind it.
 7. I'm told of every change to my block's size, and a call that's refused changes nothing.
+8. My handle names my block until I free it, and nothing after that.
 
 ## Other rules
 - A preferred size that falls between two steps is rounded down.

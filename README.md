@@ -65,14 +65,36 @@ bench/main.stet times a round of `free`, `allocate` and `mark_in_use`, and takes
 Those are averages. A call that finds no hole is slower than the rest, and at worst looks at every block. The heap keeps up to about 250 bytes for each block, outside the region.
 
 ## What's proved
-- A block's size is always its minimum plus a whole number of steps, and at most its preferred size.
-- A block always has the bytes that are marked in use, and trimming or growing it changes neither the mark nor its offset. No trim that `allocate` reports goes below the mark or the minimum.
-- A trim takes the fewest steps that make room, given the hole that's recorded behind the block. That hole never has room for another step that the block wants.
-- `free` reports only growth, and a call that fails changes no block.
+These hold for every heap, of any size, after any calls. The claims are on the calls in elastic.stet, in terms of what `get` returns, so your own proofs can use them. proved.stet has the laws about several blocks or calls.
 
-These are only tested, by running the heap beside a plain model, and each index beside a plain search:
-- Blocks don't overlap or leave the region, the recorded holes are the real ones, and a handle keeps naming its own block.
-- Nobody is trimmed while a hole fits, a trim loses the least value, and a request is refused only if nothing can make room.
-- Every change of size is reported.
+**Your block**
+- It's inside the region, and shares no byte with another.
+- Its size is your minimum plus a whole number of steps, at most your preferred size, and at least your mark.
+- Right after `allocate`, `get` gives the offset and size that were returned. Whatever other owners do, your handle keeps naming that block, with the same offset and mark.
+- Every change to its size is reported, and every report is true. `allocate` only shrinks other blocks, `free` only grows them, and `mark_in_use` changes nothing but that mark.
+- Between calls, if it wants another step, there's no room for that step behind it.
+- Once it's freed, its handle never names a block again.
 
-Each `allocate` checks at run time that the place it chose can make enough room, so a bug in a search would panic before it took marked bytes. Some indexes and sums are checked at run time too.
+**A newcomer**
+- If its minimum fits in any free bytes, it's accepted and nobody is trimmed. No free bytes could have given it another step that it wants.
+- A valid request is refused only if no trims, of any blocks, could clear a place for its minimum.
+- No other place for its minimum would have lost less value, and a trim takes the fewest steps that make room.
+
+**Every call**
+- A call that fails changes no block.
+- A call ends, and doesn't panic. There's one exception, which is the one unproved guard that `stet add` reports: the count of a heap's allocations overflows after 2^63 of them. That would take 29,000 years at ten million a second.
+
+### Where the proofs stop
+- They're about offsets and sizes. It's up to you to pass each change on to its owner, to mark bytes before you write them, and to stay inside your block.
+- A handle from another heap breaks none of these rules, but it may name somebody else's block.
+- They assume the claims of Stet's std and bitset, and that there's memory for the heap's own records.
+- They say nothing of speed or memory use, or of the demo and the benchmark.
+
+### What's only tested
+- A newcomer's hole is within an eighth of the tightest one, and it starts at the front of that hole.
+- Offsets are aligned to whatever divides every minimum and step.
+- The same calls give the same answers, even among equal losses.
+- A steady turnover of blocks reuses the heap's records.
+- Which `BadRequest` a bad request gets, the numbers in a failure, and its message.
+
+The tests also run the heap beside a plain model that's written from the spec, and each index beside a plain search, in case a claim says the wrong thing.
