@@ -1,6 +1,7 @@
 // The heap's own records have to stay in proportion to its blocks, whatever it has been through.
 
 import elastic { ElasticHeap, NoRoom, Request }
+import random { Rng }
 import runtime
 import tasks
 
@@ -27,6 +28,39 @@ test "buffers that fill up don't make the heap's records grow" {
     for halvings in 0..20 {
       for handle in handles { heap.mark_in_use(handle, size - (size >> halvings)) }
       ask_for_too_much(edit heap)
+      expect memory_used() <= allowance(count)
+    }
+  })
+}
+
+// Small numbers are as likely as large ones.
+fn any_magnitude(edit rng: Rng) -> Int { rng.between(1, 2 << rng.below(36)) }
+
+// Blocks that are alike crowd into the same part of an index, and then all move on to another.
+fn send_wave(edit heap: ElasticHeap, edit rng: Rng, count: Size) {
+  (minimum, step) = (any_magnitude(edit rng), any_magnitude(edit rng))
+  request = Request { minimum, preferred: minimum + rng.below(64) * step, step, value: 1 }
+  blocks = List.filled_by(count, _ => heap.allocate(request))
+  ask_for_too_much(edit heap)
+
+  marked = rng.between(0, request.preferred)
+  for block in blocks { heap.mark_in_use(block.handle, marked) }
+  ask_for_too_much(edit heap)
+
+  // The first pass leaves as many holes as it can.
+  for first in [0, 1] {
+    for at in first..count by 2 { _ = heap.free(blocks[at].handle) }
+  }
+}
+
+test "a heap's records depend on how many blocks it has had at once, and on nothing else" (
+  seed: u64,
+) {
+  count = each(300, 1100)
+  tasks.isolated(limits: limits, () => {
+    var heap = ElasticHeap.new(Size.largest()), rng = random.new(seed)
+    for _ in 0..120 {
+      send_wave(edit heap, edit rng, count)
       expect memory_used() <= allowance(count)
     }
   })
