@@ -62,7 +62,10 @@ bench/main.stet times a round of `free`, `allocate` and `mark_in_use`, and takes
 | 1,000 | 0.2 to 0.3 µs | 0.4 to 0.7 µs |
 | 1,000,000 | 0.7 to 0.9 µs | 1.5 to 9 µs |
 
-Those are averages. A call that finds no hole is slower than the rest, and at worst looks at every block. The heap keeps up to about 250 bytes for each block, outside the region.
+Those are averages. A call that finds no hole is slower than the rest, and at worst looks at every block.
+
+## Memory
+The heap's records are outside the region. They usually take 150 to 400 bytes for each block, and at most 1,000 for each plus 100 KB. That goes by the most blocks that it has had at once, since a freed block's record is kept for the next.
 
 ## What's proved
 These hold for every heap, of any size, after any calls. The claims are on the calls in elastic.stet, in terms of what `get` returns, so your own proofs can use them. proved.stet has the laws about several blocks or calls.
@@ -94,7 +97,7 @@ These hold for every heap, of any size, after any calls. The claims are on the c
 - A newcomer's hole is within an eighth of the tightest one, and it starts at the front of that hole.
 - Offsets are aligned to whatever divides every minimum and step.
 - The same calls give the same answers, even among equal losses.
-- A steady turnover of blocks reuses the heap's records.
+- The limit on the heap's memory, and that a steady turnover of blocks reuses its records.
 - Which `BadRequest` a bad request gets, the numbers in a failure, and its message.
 
 The tests also run the heap beside a plain model that's written from the spec, and each index beside a plain search, in case a claim says the wrong thing.

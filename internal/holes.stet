@@ -9,6 +9,7 @@ must only panic explicitly
 part proofs/holes
 
 import bitset { BitSet }
+import ./pile { Pile }
 
 data Hole { size: Size, slot: Size }
 
@@ -17,23 +18,23 @@ data Place { bin: Size = 0, at: Size = 0 }
 
 pub type Holes {
   pub readonly capacity: Size,
-  bins: List<List<Hole>>,
+  bins: List<Pile<Hole>>,
   used_bins: BitSet,
   places: List<Place>,
 }
-  claim @bins.size == bin_of(@capacity) + 1 and @bins[0].size == 0
+  claim @bins.size == bin_of(@capacity) + 1 and @bins[0].items.size == 0
   claim every bin: Int {
-    @used_bins.has(bin) == (0 <= bin < @bins.size and @bins[bin].size > 0)
+    @used_bins.has(bin) == (0 <= bin < @bins.size and @bins[bin].items.size > 0)
   }
   claim every place in @places { place.bin < @bins.size }
-  claim every bin in 1..@bins.size { is_placed(@bins[bin], bin, @places) }
-  claim every bin in 1..@bins.size { is_in_order(@bins[bin]) }
+  claim every bin in 1..@bins.size { is_placed(@bins[bin].items, bin, @places) }
+  claim every bin in 1..@bins.size { is_in_order(@bins[bin].items) }
   claim every slot, place in @places { bin_of(@size_of(slot)) == place.bin }
 
 // The size that was last set for a slot.
 pub spec fn Holes.size_of(self, slot: Int) -> Size {
   if @places.get(slot) is some(place) and place.bin != 0 {
-    @bins.get(place.bin)?.get(place.at)?.size else 0
+    @bins.get(place.bin)?.items.get(place.at)?.size else 0
   } else {
     0
   }
@@ -51,7 +52,7 @@ pub fn Holes.new(capacity: Size) -> Holes {
   claim result.capacity == capacity
   claim every slot: Int { result.size_of(slot) == 0 }
 
-  bins = List<List<Hole>>.filled(bin_of(capacity) + 1, [])
+  bins = List.filled(bin_of(capacity) + 1, Pile<Hole>.new())
   Holes { capacity, bins, used_bins: BitSet.new(), places: [] }
 }
 
@@ -62,9 +63,9 @@ pub fn Holes.largest(self) -> Size {
 
   proof no_hole_beats_the_first(self)
   bin = last_of(@used_bins) else return 0
-  proof bins_are_in_order_around(@bins[bin][0].size)
-  prove @size_of(@bins[bin][0].slot) == @bins[bin][0].size
-  @bins[bin][0].size
+  proof bins_are_in_order_around(@bins[bin].items[0].size)
+  prove @size_of(@bins[bin].items[0].slot) == @bins[bin].items[0].size
+  @bins[bin].items[0].size
 }
 
 // BitSet.last makes no claim about its answer, so this confirms it with calls that do. Only an
@@ -92,9 +93,9 @@ pub fn Holes.fitting(self, size: Size) -> Size? {
   proof no_hole_beats_the_first(self)
   proof bins_are_in_order_around(size)
   bin = try @used_bins.first_from(bin_of(size))
-  hole = @bins[bin][0]
+  hole = @bins[bin].items[0]
   if hole.size >= size { return hole.slot }
-  @bins[try @used_bins.first_from(bin + 1)][0].slot
+  @bins[try @used_bins.first_from(bin + 1)].items[0].slot
 }
 
 // Records the size of a slot's hole, which is 0 if it has none.
@@ -113,7 +114,7 @@ pub fn Holes.set(edit self, slot: Size, size: Size) {
     if place.bin != 0 { @remove(slot) }
     if bin != 0 { @add(bin, Hole { size, slot }) }
   } else if bin != 0 {
-    settle(edit @bins[bin], edit @places, place, Hole { size, slot })
+    settle(edit @bins[bin].items, edit @places, place, Hole { size, slot })
   }
 }
 
@@ -125,10 +126,10 @@ fn Holes.add(edit self, bin: Size, hole: Hole) {
     if other != hole.slot { @size_of(other) == (old self).size_of(other) }
   }
 
-  at = @bins[bin].size
+  at = @bins[bin].items.size
   if at == 0 { @used_bins.add(bin) }
-  @bins[bin].push(hole)
-  settle(edit @bins[bin], edit @places, Place { bin, at }, hole)
+  @bins[bin].items.push(hole)
+  settle(edit @bins[bin].items, edit @places, Place { bin, at }, hole)
 }
 
 fn Holes.remove(edit self, slot: Size) {
@@ -139,9 +140,11 @@ fn Holes.remove(edit self, slot: Size) {
   }
 
   place = replace(edit @places[slot], Place {})
-  last = @bins[place.bin].pop() else never
+
+  // A small heap's bins empty and fill all the time, and the slack saves allocating for that.
+  last = @bins[place.bin].pop(slack: 4) else never
   if last.slot != slot {
-    settle(edit @bins[place.bin], edit @places, place, last)
+    settle(edit @bins[place.bin].items, edit @places, place, last)
   } else if place.at == 0 {
     @used_bins.remove(place.bin)
   }

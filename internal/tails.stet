@@ -10,6 +10,7 @@ must only panic explicitly
 part proofs/tails
 
 import bitset { BitSet }
+import ./pile { Pile }
 import ./tail { Tail, best_of_is_a_lower_bound, out_of_reach }
 
 // A tree is a list, where the children of node `at` are `2 * at + 1` and the one after it.
@@ -20,14 +21,14 @@ data Place { tree: Size = 0, at: Size = 0 }
 
 data Choice { slot: Size? = none, loss: i128 = out_of_reach }
 
-pub type Tails { trees: List<List<Node>>, used_trees: BitSet, places: List<Place> }
-  claim @trees.size == 0 or @trees[0].size == 0
+pub type Tails { trees: List<Pile<Node>>, used_trees: BitSet, places: List<Place> }
+  claim @trees.size == 0 or @trees[0].items.size == 0
   claim every tree: Int {
-    @used_trees.has(tree) == (0 <= tree < @trees.size and @trees[tree].size > 0)
+    @used_trees.has(tree) == (0 <= tree < @trees.size and @trees[tree].items.size > 0)
   }
   claim every place in @places { place.tree == 0 or place.tree < @trees.size }
-  claim every tree in 1..@trees.size { is_placed(@trees[tree], tree, @places) }
-  claim every tree in 1..@trees.size { has_bounds_except(@trees[tree], -1) }
+  claim every tree in 1..@trees.size { is_placed(@trees[tree].items, tree, @places) }
+  claim every tree in 1..@trees.size { has_bounds_except(@trees[tree].items, -1) }
   claim every slot, place in @places {
     if @tail_of(slot) is some(tail) {
       tail.reach != tail.hole and first_tree(tail.reach) <= place.tree
@@ -37,7 +38,7 @@ pub type Tails { trees: List<List<Node>>, used_trees: BitSet, places: List<Place
 // The tail that was last set for a slot, if it had anything to trim.
 pub spec fn Tails.tail_of(self, slot: Int) -> Tail? {
   if @places.get(slot) is some(place) and place.tree != 0 {
-    @trees.get(place.tree)?.get(place.at)?.tail
+    @trees.get(place.tree)?.items.get(place.at)?.tail
   } else {
     none
   }
@@ -108,7 +109,10 @@ pub fn Tails.cheapest(self, need: Int) -> Size? {
     decreases Size.largest() - from
 
     proof tree_is_searchable(self, tree, need)
-    if bound_at(@trees[tree], 0, need) < best.loss { search(@trees[tree], 0, need, edit best) }
+    if bound_at(@trees[tree].items, 0, need) < best.loss {
+      search(@trees[tree].items, 0, need, edit best)
+    }
+
     from = tree + 1
   }
 
@@ -160,7 +164,7 @@ pub fn Tails.set(edit self, slot: Size, tail: Tail?) {
   if place.tree != 0 and place.tree != tree { @remove(slot) }
   if tree != 0 and tail is some(present) {
     if place.tree == tree {
-      overwrite(edit @trees[tree], place.at, present, slot)
+      overwrite(edit @trees[tree].items, place.at, present, slot)
     } else {
       @add(tree, present, slot)
     }
@@ -178,8 +182,8 @@ fn Tails.add(edit self, tree: Size, tail: Tail, slot: Size) {
   proved require slot < @places.size and @places[slot].tree == 0
   claim @tail_of(slot) == tail and @differs_only_at(old self, slot)
 
-  if tree >= @trees.size { @trees.grow_to(tree + 1, []) }
-  edit nodes = @trees[tree]
+  if tree >= @trees.size { @trees.grow_to(tree + 1, Pile.new()) }
+  edit nodes = @trees[tree].items
   at = nodes.size
   nodes.push(Node { bound: tail, tail, slot })
   @places[slot] = Place { tree, at }
@@ -192,8 +196,8 @@ fn Tails.remove(edit self, slot: Size) {
   claim @differs_only_at(old self, slot)
 
   place = replace(edit @places[slot], Place {})
-  edit nodes = @trees[place.tree]
-  last = nodes.pop() else never
+  last = @trees[place.tree].pop() else never
+  edit nodes = @trees[place.tree].items
   if nodes.is_empty() {
     @used_trees.remove(place.tree)
     return

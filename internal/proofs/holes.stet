@@ -101,11 +101,11 @@ proof fn no_hole_beats_the_first(holes: Holes) {
   claim every slot in 0..holes.places.size {
     bin = holes.places[slot].bin
     if bin != 0 {
-      holes.used_bins.has(bin) and holes.size_of(slot) <= holes.bins[bin][0].size
+      holes.used_bins.has(bin) and holes.size_of(slot) <= holes.bins[bin].items[0].size
     }
   } by {
     if holes.places[slot].bin != 0 {
-      first_is_largest(holes.bins[holes.places[slot].bin], holes.places[slot].at)
+      first_is_largest(holes.bins[holes.places[slot].bin].items, holes.places[slot].at)
     }
   }
 }

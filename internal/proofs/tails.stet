@@ -76,7 +76,7 @@ proof fn tree_is_searchable(tails: Tails, tree: Size, need: Int) {
   require tails.used_trees.has(tree)
   require need >= 0
 
-  spec nodes = tails.trees[tree]
+  spec nodes = tails.trees[tree].items
   claim has_low_bounds(nodes, need)
   claim every node in nodes { tails.tail_of(node.slot) == node.tail }
   claim every node in nodes { least_cost(nodes, 0, need) <= node.tail.cost(need) }
