@@ -85,12 +85,12 @@ These hold for every heap, of any size, after any calls. The claims are on the c
 
 **Every call**
 - A call that fails changes no block.
-- A call ends, and doesn't panic. There's one exception, which is the one unproved guard that `stet add` reports: the count of a heap's allocations overflows after 2^63 of them. That would take 29,000 years at ten million a second.
+- A call ends, and doesn't panic. There's one exception, which is the one call of `panic` that `stet add` reports: a heap's 2^63rd allocation, when it has run out of handles. That would take 29,000 years at ten million a second.
 
 ### Where the proofs stop
 - They're about offsets and sizes. It's up to you to pass each change on to its owner, to mark bytes before you write them, and to stay inside your block.
 - A handle from another heap breaks none of these rules, but it may name somebody else's block.
-- They assume the claims of Stet's std and bitset, and that there's memory for the heap's own records.
+- They assume the claims of Stet's std and bitset, and that there's memory for the heap's own records and stack for a search that's under 60 calls deep.
 - They say nothing of speed or memory use, or of the demo and the benchmark.
 
 ### What's only tested

@@ -12,7 +12,7 @@ part proofs/elastic
 import ./internal/block { shrinking_costs_no_less, trim_loses_its_cost }
 import ./internal/holes { Holes }
 import ./internal/request { Terms }
-import ./internal/ring { Ring, Slot }
+import ./internal/ring { Ring, Slot, out_of_serials }
 import ./internal/tail { out_of_reach }
 import ./internal/trims { Trims, is_cheapest }
 
@@ -65,6 +65,8 @@ pub unique type ElasticHeap { pub readonly capacity: Size, ring: Ring, holes: Ho
 
 // Makes a heap for a region of `capacity` bytes.
 pub fn ElasticHeap.new(capacity: Size) -> ElasticHeap {
+  claim terminates
+  claim never panics
   claim result.capacity == capacity and every handle: Handle { not result.has(handle) }
 
   // In bench/, an index of the tails starts to pay for its upkeep at about a thousand blocks.
@@ -81,7 +83,10 @@ fn ElasticHeap.with_scan_limit(capacity: Size, scan_limit: Size) -> ElasticHeap 
 // Places a block, at the largest size that any hole can give it. If no hole fits its minimum, this
 // trims just enough for that, wherever the least value is lost.
 pub fn ElasticHeap.allocate(edit self, wanted: Request) -> Allocation fails BadRequest | NoRoom {
+  // The one recursion is the search of tails, which is proved to be under 60 calls deep.
   claim terminates
+  claim never panics except [out_of_serials, "deep recursion"]
+
   claim (fails BadRequest) == not wanted.is_valid()
   claim if fails { identical(@ring, old @ring) }
 
@@ -166,6 +171,7 @@ pub fn ElasticHeap.allocate(edit self, wanted: Request) -> Allocation fails BadR
 // Frees a block, and returns the growth of the block before it, if that one can use the room.
 pub fn ElasticHeap.free(edit self, handle: Handle) -> List<Resize> fails UnknownBlock {
   claim terminates
+  claim never panics
   claim fails == not (old self).has(handle)
   claim if fails { identical(self, old self) }
   claim if succeeds { @has_expired(handle) }
@@ -189,6 +195,8 @@ pub fn ElasticHeap.free(edit self, handle: Handle) -> List<Resize> fails Unknown
 // takes them. Call it before you write there: it fails if the block has become smaller than that.
 pub fn ElasticHeap.mark_in_use(edit self, handle: Handle, bytes: Int)
     fails UnknownBlock | OutsideBlock {
+  claim terminates
+  claim never panics
   claim succeeds == ((old self).get(handle) is some(block) and 0 <= bytes <= block.size)
   claim (fails UnknownBlock) == not (old self).has(handle)
   claim if fails { identical(self, old self) }
@@ -211,6 +219,8 @@ pub fn ElasticHeap.mark_in_use(edit self, handle: Handle, bytes: Int)
 
 // Returns where a block is now, or none if it has been freed.
 pub fn ElasticHeap.get(self, handle: Handle) -> Extent? {
+  claim terminates
+  claim never panics
   claim (result is not none) == @has(handle)
 
   // The block is inside the region, has all of its marked bytes, and is a size that was asked for.
@@ -228,6 +238,9 @@ pub fn ElasticHeap.get(self, handle: Handle) -> Extent? {
 
 // Says whether a block is still allocated.
 pub fn ElasticHeap.has(self, handle: Handle) -> Bool {
+  claim terminates
+  claim never panics
+
   @ring.slots.get(handle.slot) is some(slot) and slot.serial == handle.serial
 }
 

@@ -115,7 +115,7 @@ pub fn Ring.insert_after(edit self, host: Size, terms: Terms) -> Size {
   claim @slots[result].block.is_new(terms, @slots[host].block.end())
   claim @slots[result].block.limit() == (old @slots)[host].block.limit()
 
-  @last_serial += 1
+  @last_serial = @last_serial.checked_add(1) else out_of_serials()
   edit block = @slots[host].block
   room = block.make_room(terms.minimum)
   newcomer = Block.new(terms, block.end(), room)
@@ -128,6 +128,9 @@ pub fn Ring.insert_after(edit self, host: Size, terms: Terms) -> Size {
   @slots[next].previous = at
   at
 }
+
+// Starting again from 1 would let a freed handle name a new block.
+pub fn out_of_serials() -> never { panic("a heap can make only 2^63 - 1 allocations") }
 
 // Gives a block's room to the block before it, which grows into that if it can.
 pub fn Ring.remove(edit self, at: Size) {
