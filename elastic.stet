@@ -9,7 +9,7 @@ must only panic explicitly
 
 part proofs/elastic
 
-import ./internal/block { shrinking_costs_no_less, trim_loses_its_cost }
+import ./internal/block { Block, shrinking_costs_no_less, trim_loses_its_cost }
 import ./internal/holes { Holes }
 import ./internal/request { Terms }
 import ./internal/ring { Ring, Slot, out_of_serials }
@@ -140,6 +140,13 @@ pub fn ElasticHeap.allocate(edit self, wanted: Request) -> Allocation fails BadR
     }
   }
 
+  // Even if its steps are worth nothing, the trimmed block gives up no more of them than it must.
+  claim if succeeds {
+    every change in result.changes {
+      (old self).is_most_kept(change.handle, change.new_size, wanted.minimum)
+    }
+  }
+
   proof free_room_is_in_a_hole(self)
   terms = Terms.of(wanted)
   found = @hole_for(terms) else @trims.cheapest(@ring.slots, terms.minimum)
@@ -158,6 +165,10 @@ pub fn ElasticHeap.allocate(edit self, wanted: Request) -> Allocation fails BadR
 
   changes = @changes_since(host, old_size)
   proof trim_loses_its_cost((old @ring).slots[host].block, @ring.slots[host].block, terms.minimum)
+  proof if changes != [] {
+    trim_keeps_the_most(old self, host, @ring.slots[host].block, terms.minimum)
+  }
+
   prove every handle: Handle {
     if (old self).is_in_the_way(handle, block.offset, block.size) {
       handle.slot == host
@@ -352,6 +363,19 @@ pub spec fn ElasticHeap.is_least_loss(self, loss: Int, size: Int) -> Bool {
             and @could_make_way(handle, kept, start) {
           loss <= @loss(handle, kept)
         }
+      }
+    }
+  }
+}
+
+// Says that a block couldn't keep more than this, and make way for `size` bytes anywhere.
+pub spec fn ElasticHeap.is_most_kept(self, handle: Handle, most: Int, size: Int) -> Bool {
+  every start: Size {
+    every kept: Size {
+      if @could_clear(start, size)
+          and @is_in_the_way(handle, start, size)
+          and @could_make_way(handle, kept, start) {
+        kept <= most
       }
     }
   }

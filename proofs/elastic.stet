@@ -69,6 +69,33 @@ proof fn trim_costs_no_less(heap: ElasticHeap, start: Size, size: Int, handle: H
   }
 }
 
+// And no place behind a block would let it keep a step that `make_room` takes.
+proof fn trim_keeps_the_most(heap: ElasticHeap, host: Size, after: Block, size: Int) {
+  require size >= 1 and heap.ring.is_owned(host)
+  require after.made_room(heap.ring.slots[host].block, size)
+
+  spec handle = heap.handle_at(host)
+  claim heap.is_most_kept(handle, after.size, size)
+
+  prove every start: Size {
+    every kept: Size {
+      if heap.could_clear(start, size)
+          and heap.is_in_the_way(handle, start, size)
+          and heap.could_make_way(handle, kept, start) {
+        kept <= after.size
+      }
+    }
+  } by {
+    if heap.could_clear(start, size)
+        and heap.is_in_the_way(handle, start, size)
+        and heap.could_make_way(handle, kept, start) {
+      place_is_behind_one_block(heap, start, size)
+      prove heap.ring.slot_holding(start, 0) == host
+      prove after.terms.allows(kept) and kept < after.size + after.terms.step
+    }
+  }
+}
+
 proof fn place_has_a_host(heap: ElasticHeap, start: Size, size: Int) {
   require size >= 1 and heap.could_clear(start, size)
 
