@@ -161,8 +161,10 @@ fn settle(edit heap: [Hole], edit places: [Place], place: Place, hole: Hole) {
 
   var at = place.at
   while at > 0 and heap[(at - 1) / 2].size < hole.size {
-    // `at` is a gap that moves through the bin, and all else stays in place and in order.
+    // `at` is a gap that moves through the bin, and all else stays in place.
     invariant is_placed_except(heap, place.bin, places, at, hole.slot)
+
+    // It stays in order too.
     invariant is_in_order_around(heap, at)
 
     heap[at] = heap[(at - 1) / 2]

@@ -95,16 +95,8 @@ fn Trims.refresh(edit self, slots: [Slot]) {
   claim every at, slot in slots { @tails.tail_of(at) == trimmable(slot.tail()) }
 
   for done, at in @stale {
-    invariant every other: Int {
-      if other < 0 or other >= @slots_seen { @tails.tail_of(other) is none }
-    }
-
     invariant every other in 0..@slots_seen {
       @is_stale.has(other) or @tails.tail_of(other) == trimmable(slots[other].tail())
-    }
-
-    invariant every other: Size {
-      if @is_stale.has(other) { (old @is_stale).has(other) }
     }
 
     invariant every earlier in 0..done { not @is_stale.has(@stale[earlier]) }
