@@ -56,13 +56,13 @@ RRRRRRRRRRRRRRrrrrrrrrrrrrrrttttttttttttttttssss  open Subtitles
 ## Speed
 bench/main.stet times a round of `free`, `allocate` and `mark_in_use`, and takes numbers of blocks as its arguments. On one machine, across its mixes of requests:
 
-| Blocks | With room to spare | Short of room |
-|-:|-:|-:|
-| 8 | 0.1 µs | 0.1 to 0.2 µs |
-| 1,000 | 0.2 to 0.3 µs | 0.4 to 0.7 µs |
-| 1,000,000 | 0.7 to 0.9 µs | 1.5 to 9 µs |
+| Blocks | With room to spare | Short of room | A trim, at worst |
+|-:|-:|-:|-:|
+| 8 | 0.1 µs | 0.1 to 0.2 µs | 0.1 µs |
+| 1,000 | 0.2 to 0.3 µs | 0.4 to 0.7 µs | 6 µs |
+| 1,000,000 | 0.7 to 0.9 µs | 1.5 to 9 µs | 9,000 µs |
 
-Those are averages. A call that finds no hole is slower than the rest, and at worst looks at every block.
+Those are averages. In the last column every trim looks at every block, and two ordinary kinds of buffer are enough to cause that: their tails and steps are within a factor of two, and one has the cheaper steps while the other has the longer steps or the longer tail.
 
 ## Memory
 The heap's records are outside the region. They usually take 150 to 400 bytes for each block, and at most 1,000 for each plus 100 KB. That goes by the most blocks that it has had at once, since a freed block's record is kept for the next.

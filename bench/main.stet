@@ -57,6 +57,25 @@ fn measure(mix: Mix, pressure: Pressure, blocks: Size) -> Text {
   "{nanoseconds} ns a round, {run.trims * 100 / rounds}% trim, {run.refusals * 100 / rounds}% refused"
 }
 
+// The index of tails can skip a group only if a mix of its best traits would lose too much. Here
+// one kind has the cheaper steps and the other has the longer, so it can skip none.
+fn measure_worst_case(blocks: Size) -> Text {
+  kinds = [
+    Request { minimum: 4096, preferred: 28_672, step: 4096, value: 3 },
+    Request { minimum: 4096, preferred: 28_672, step: 6144, value: 5 },
+  ]
+
+  var heap = ElasticHeap.new(blocks * 28_672)
+  for at in 0..blocks { _ = heap.allocate(kinds[at % 2]) }
+
+  // The first trim builds the index, so it isn't timed.
+  (newcomer, trims) = (Request.fixed(6144), 200)
+  _ = heap.free(heap.allocate(newcomer).handle)
+  start = Clock.monotonic()
+  for _ in 0..trims { _ = heap.free(heap.allocate(newcomer).handle) }
+  "{(Clock.monotonic() - start).micros() * 1000 / trims} ns to trim and grow back"
+}
+
 fn main() -> u8 {
   for argument in Env.args() {
     if argument.to_int() is some(blocks) and blocks >= 1 {
@@ -65,6 +84,8 @@ fn main() -> u8 {
           Console.print("{blocks} blocks, {mix}, {pressure}: {measure(mix, pressure, blocks)}")
         }
       }
+
+      Console.print("{blocks} blocks, worst case: {measure_worst_case(blocks)}")
     } else {
       Log.line("each argument must be a number of blocks")
       return 2
