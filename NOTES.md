@@ -1,6 +1,8 @@
 # Notes
 
 ## Open questions about the spec
+- **Should a heap refuse another heap's handle?** It can't tell. The first blocks of any two heaps have equal handles, so passing one to the wrong heap's `free` frees somebody else's block, marked bytes and all. So does a handle that's kept after its heap is replaced by a new one. To refuse those, `new` would have to take an id from its caller, or draw one from a port that every importer then has to grant.
+- **Does a trim have to be fast among tens of thousands of blocks?** The spec sets no speed. Some ordinary mixes make every trim look at every block, as README.md shows. Avoiding that would take a new index that keeps like tails together, or settling for nearly the least loss.
 - **May a minimum be 0?** The spec doesn't say. It's refused, because a block that was trimmed to nothing would have no place left to grow back from.
 - **Is a list of size changes ever longer than one?** Not today. Blocks don't move and each keeps its minimum, so a newcomer can only reach into one tail, and a freed block has only one tail beside it. The calls return a list all the same, as the spec asks.
 - **Should a valuable newcomer trim more than its minimum needs?** It doesn't. The spec asks for the least loss, so a newcomer that has to trim often starts at its minimum.
@@ -12,7 +14,7 @@
 4. Nobody is trimmed while a hole fits the newcomer's minimum.
 5. When somebody has to be trimmed, the least value is lost, and a newcomer is refused only if no trim can make room for it.
 6. My block grows back as soon as there's room behind it.
-7. I'm told of every change to my block's size, and a call that's refused changes nothing.
+7. I'm told of every change to my block's size, and a call that's refused changes no block.
 8. My handle names my block until I free it, and nothing after that.
 
 ## Other rules
@@ -21,4 +23,4 @@
 - A newcomer that trims a tail starts at that block's new end, and takes any whole steps of its own that fit in what the trim freed.
 - A trimmed block can't grow past a newcomer in its old tail, so it waits until that one is freed.
 - Growth happens during `free`, and can't be put off.
-- Among equal losses the heap may trim any, but the same calls always give the same answers.
+- Among equal losses the heap may trim any, but the same calls always give the same answers. A refused `allocate` counts as one of those calls, since it can change how a later tie falls.
