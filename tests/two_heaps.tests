@@ -1,0 +1,50 @@
+// A player has one heap for main memory and one for the GPU, and mixes up their handles.
+
+import elastic { ElasticHeap, Extent, Handle, NoRoom, Request, UnknownBlock }
+
+const frame_request = Request { minimum: 200, preferred: 1000, step: 100, value: 1 }
+
+type Player { cpu: ElasticHeap, gpu: ElasticHeap, text: Handle, frame: Handle }
+
+// The text and the frame are each the first block of their heap. All of the frame is in use.
+fn Player.new() -> Player {
+  var cpu = ElasticHeap.new(1000), gpu = ElasticHeap.new(1000)
+  text = cpu.allocate(Request.fixed(100)).handle
+  frame = gpu.allocate(frame_request).handle
+  gpu.mark_in_use(frame, 1000)
+  Player { cpu, gpu, text, frame }
+}
+
+test "another heap's handle frees nothing" {
+  var player = Player.new()
+  expect player.gpu.free(player.text) fails UnknownBlock {}
+  expect player.gpu.get(player.frame) == Extent { offset: 0, size: 1000, in_use: 1000 }
+  expect player.cpu.free(player.text) == []
+}
+
+test "another heap's handle marks nothing, whatever the count of bytes" {
+  var player = Player.new()
+  expect player.gpu.mark_in_use(player.text, each(0, 5000, -1)) fails UnknownBlock {}
+  expect player.gpu.allocate(Request.fixed(500)) fails NoRoom { minimum: 500 }
+}
+
+test "another heap's handle names nothing" {
+  player = Player.new()
+  expect not player.gpu.has(player.text)
+  expect player.gpu.get(player.text) is none
+}
+
+test "one Map can keep the owners of both heaps' blocks" {
+  player = Player.new()
+  expect player.text != player.frame
+  expect Map.of_pairs([(player.text, "text"), (player.frame, "frame")]).size == 2
+}
+
+test "a handle that outlives its heap frees nothing in the heap that replaces it" {
+  var heap = ElasticHeap.new(1000)
+  kept = heap.allocate(Request.fixed(100)).handle
+  heap = ElasticHeap.new(2000)
+  _ = heap.allocate(Request.fixed(600))
+  expect heap.free(kept) fails UnknownBlock {}
+  expect heap.allocate(Request.fixed(50)).offset == 600
+}
