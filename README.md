@@ -11,7 +11,7 @@ Add the package with `stet add PATH/TO/THIS/FOLDER media/elastic`, and then:
 import media/elastic { ElasticHeap, Request }
 
 fn main() {
-  var heap = ElasticHeap.new(1000)
+  var heap = ElasticHeap.new(1000, id: 1)
   video = heap.allocate(Request { minimum: 200, preferred: 600, step: 100, value: 10 })
   thumbnails = heap.allocate(Request { minimum: 100, preferred: 400, step: 50, value: 1 })
 
@@ -33,7 +33,7 @@ fn main() {
 
 | Call | What it does | Fails with |
 |-|-|-|
-| `ElasticHeap.new(capacity)` | Makes a heap for a region of that many bytes. | |
+| `ElasticHeap.new(capacity, id)` | Makes a heap for a region of that many bytes. The id is any Int. You can read them back as `heap.capacity` and `heap.id`. | |
 | `allocate(request)` | Returns the new block's `handle`, `offset` and `size`, and the `changes` that made room for it. | `NoRoom`, `BadRequest` |
 | `free(handle)` | Frees a block, and returns the changes of size that follow. | `UnknownBlock` |
 | `mark_in_use(handle, bytes)` | Protects the block's first `bytes` bytes from trims. It replaces the last mark, so 0 clears it. | `UnknownBlock`, `OutsideBlock` |

@@ -51,11 +51,18 @@ pub OutsideBlock is Shown {
 }
 
 // It's unique because a copy would hand out the same bytes again.
-pub unique type ElasticHeap { pub readonly capacity: Size, ring: Ring, holes: Holes, trims: Trims }
+pub unique type ElasticHeap {
+  pub readonly capacity: Size,
+  pub readonly id: Int,
+  ring: Ring,
+  holes: Holes,
+  trims: Trims,
+}
   // Both indexes agree with the ring.
   claim @ring.capacity == @capacity and @holes.capacity == @capacity
   claim every slot: Int { @holes.size_of(slot) == @ring.hole_at(slot) }
   claim @trims.follows(@ring.slots)
+  claim every method { @id == old @id }
   // Once a block has been freed, its handle never names another.
   claim every method {
     every gone: Handle {
@@ -64,20 +71,21 @@ pub unique type ElasticHeap { pub readonly capacity: Size, ring: Ring, holes: Ho
   }
 
 // Makes a heap for a region of `capacity` bytes.
-pub fn ElasticHeap.new(capacity: Size) -> ElasticHeap {
+pub fn ElasticHeap.new(capacity: Size, id: Int) -> ElasticHeap {
   claim terminates
   claim never panics
-  claim result.capacity == capacity and every handle: Handle { not result.has(handle) }
+  claim result.capacity == capacity and result.id == id
+  claim every handle: Handle { not result.has(handle) }
 
   // In bench/, an index of the tails starts to pay for its upkeep at about a thousand blocks.
-  ElasticHeap.with_scan_limit(capacity, 1000)
+  ElasticHeap.with_scan_limit(capacity, id, scan_limit: 1000)
 }
 
 // The heap looks at every tail for a trim, until it has had more than `scan_limit` slots.
-fn ElasticHeap.with_scan_limit(capacity: Size, scan_limit: Size) -> ElasticHeap {
+fn ElasticHeap.with_scan_limit(capacity: Size, id: Int, scan_limit: Size) -> ElasticHeap {
   var holes = Holes.new(capacity)
   holes.set(0, capacity)
-  ElasticHeap { capacity, ring: Ring.new(capacity), holes, trims: Trims.new(scan_limit) }
+  ElasticHeap { capacity, id, ring: Ring.new(capacity), holes, trims: Trims.new(scan_limit) }
 }
 
 // Places a block, at the largest size that any hole can give it. If no hole fits its minimum, this

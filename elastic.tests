@@ -11,7 +11,7 @@ data Owner { handle: Handle, request: Request, offset: Int, size: Int, in_use: I
 type World { heap: ElasticHeap, capacity: Int, owners: List<Owner> = [], freed: List<Handle> = [] }
 
 fn World.new(capacity: Size, scan_limit: Size) -> World {
-  World { heap: ElasticHeap.with_scan_limit(capacity, scan_limit), capacity }
+  World { heap: ElasticHeap.with_scan_limit(capacity, id: 1, scan_limit: scan_limit), capacity }
 }
 
 // Where the block at this position starts, or the region's end if it's past the last block.
@@ -185,7 +185,7 @@ test "a crowded heap keeps the rules through a long run" {
 }
 
 test "a steady turnover of blocks needs no more bookkeeping" {
-  var heap = ElasticHeap.with_scan_limit(100, 0)
+  var heap = ElasticHeap.with_scan_limit(100, id: 1, scan_limit: 0)
   _ = heap.allocate(Request { minimum: 10, preferred: 100, step: 1, value: 1 })
   _ = heap.allocate(Request.fixed(50))
   for _ in 0..1000 { _ = heap.free(heap.allocate(Request.fixed(5)).handle) }

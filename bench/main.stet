@@ -47,7 +47,7 @@ fn measure(mix: Mix, pressure: Pressure, blocks: Size) -> Text {
   requests = List.filled_by(blocks, _ => mix.draw(edit rng))
   turnover = List.filled_by(rounds, _ => (rng.below(blocks), mix.draw(edit rng)))
   capacity = requests.sum(request => request.preferred) * pressure.percent_of_preferred / 100
-  var run = Run { heap: ElasticHeap.new(capacity), handles: List.filled(blocks, none) }
+  var run = Run { heap: ElasticHeap.new(capacity, id: 1), handles: List.filled(blocks, none) }
   for at, request in requests { run.replace_block(at, request) }
 
   (run.trims, run.refusals) = (0, 0)
@@ -65,7 +65,7 @@ fn measure_worst_case(blocks: Size) -> Text {
     Request { minimum: 4096, preferred: 28_672, step: 6144, value: 5 },
   ]
 
-  var heap = ElasticHeap.new(blocks * 28_672)
+  var heap = ElasticHeap.new(blocks * 28_672, id: 1)
   for at in 0..blocks { _ = heap.allocate(kinds[at % 2]) }
 
   // The first trim builds the index, so it isn't timed.

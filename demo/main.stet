@@ -64,7 +64,8 @@ fn in_pages(minimum: Int, preferred: Int, step: Int, value: Int) -> Request {
 }
 
 fn main() {
-  var player = Player { region: List.filled(pages * page, 0), heap: ElasticHeap.new(pages * page) }
+  heap = ElasticHeap.new(pages * page, id: 1)
+  var player = Player { region: List.filled(pages * page, 0), heap }
   read_ahead = player.open("Read-ahead", in_pages(8, 28, step: 4, value: 10))
   thumbnails = player.open("Thumbnails", in_pages(4, 20, step: 2, value: 1))
   player.fill(read_ahead, 14 * page)

@@ -6,14 +6,14 @@ fn stretchy(minimum: Int, preferred: Int, step: Int, value: Int = 1) -> Request 
 }
 
 test "a block gets as many whole steps as there's room for" {
-  var heap = ElasticHeap.new(100)
+  var heap = ElasticHeap.new(100, id: 1)
   first = heap.allocate(stretchy(10, 45, 10))
   second = heap.allocate(stretchy(20, 500, 15))
   expect (first.offset, first.size) == (0, 40) and (second.offset, second.size) == (40, 50)
 }
 
 test "a newcomer takes the tightest hole that gives it its largest size" {
-  var heap = ElasticHeap.new(100)
+  var heap = ElasticHeap.new(100, id: 1)
   blocks = [50, 1, 10, 1, 30, 8].map(size => heap.allocate(Request.fixed(size)).handle)
   for at in [0, 2, 4] { _ = heap.free(blocks[at]) }
   expect heap.allocate(stretchy(5, 25, 5)).offset == 62
@@ -21,7 +21,7 @@ test "a newcomer takes the tightest hole that gives it its largest size" {
 }
 
 test "a block grows into the room that its neighbor leaves" {
-  var heap = ElasticHeap.new(100)
+  var heap = ElasticHeap.new(100, id: 1)
   gone = heap.allocate(Request.fixed(30)).handle
   neighbor = heap.allocate(Request.fixed(70)).handle
   expect heap.free(gone) == []
@@ -31,14 +31,14 @@ test "a block grows into the room that its neighbor leaves" {
 }
 
 test "freed blocks merge into one hole" {
-  var heap = ElasticHeap.new(90)
+  var heap = ElasticHeap.new(90, id: 1)
   blocks = [30, 30, 30].map(size => heap.allocate(Request.fixed(size)).handle)
   for at in each([0, 1, 2], [2, 1, 0], [0, 2, 1], [1, 0, 2]) { _ = heap.free(blocks[at]) }
   expect heap.allocate(Request.fixed(90)).offset == 0
 }
 
 test "a freed block's handle doesn't name the block that replaces it" {
-  var heap = ElasticHeap.new(10)
+  var heap = ElasticHeap.new(10, id: 1)
   stale = heap.allocate(Request.fixed(10)).handle
   _ = heap.free(stale)
   expect heap.free(stale) fails UnknownBlock {}
@@ -49,14 +49,14 @@ test "a freed block's handle doesn't name the block that replaces it" {
 }
 
 test "a request that's too large or makes no sense is refused" {
-  var heap = ElasticHeap.new(each(0, 10))
+  var heap = ElasticHeap.new(each(0, 10), id: 1)
   expect heap.allocate(Request.fixed(11)) fails NoRoom { minimum: 11 }
   expect heap.allocate(Request.fixed(Int.max_value())) fails NoRoom { .. }
   expect heap.allocate(Request.fixed(0)) fails :minimum_below_one
 }
 
 test "the cheapest tail is trimmed for a newcomer, and grows back when it leaves" {
-  var heap = ElasticHeap.new(100)
+  var heap = ElasticHeap.new(100, id: 1)
   _ = heap.allocate(stretchy(10, 50, 10, value: 9))
   cheap = heap.allocate(stretchy(10, 50, 10, value: 2)).handle
   newcomer = heap.allocate(stretchy(15, 90, 5, value: 100))
@@ -66,7 +66,7 @@ test "the cheapest tail is trimmed for a newcomer, and grows back when it leaves
 }
 
 test "the loss is counted over all the steps that a trim takes" {
-  var heap = ElasticHeap.new(82)
+  var heap = ElasticHeap.new(82, id: 1)
   fine = heap.allocate(stretchy(1, 41, 1, value: 1)).handle
   coarse = heap.allocate(stretchy(1, 41, 40, value: 10)).handle
   (need, trimmed) = each((9, fine), (11, coarse))
@@ -74,7 +74,7 @@ test "the loss is counted over all the steps that a trim takes" {
 }
 
 test "a hole behind a tail makes it cheaper to trim" {
-  var heap = ElasticHeap.new(89)
+  var heap = ElasticHeap.new(89, id: 1)
   _ = heap.allocate(stretchy(10, 40, 10, value: 2))
   last = heap.allocate(stretchy(10, 40, 10, value: 3)).handle
   changes = heap.allocate(Request.fixed(19)).changes
@@ -82,14 +82,14 @@ test "a hole behind a tail makes it cheaper to trim" {
 }
 
 test "nobody is trimmed while a hole fits the minimum, however little a tail is worth" {
-  var heap = ElasticHeap.new(100)
+  var heap = ElasticHeap.new(100, id: 1)
   _ = heap.allocate(stretchy(10, 90, 10, value: 0))
   newcomer = heap.allocate(stretchy(10, 90, 10, value: 1000))
   expect newcomer.changes == [] and newcomer.size == 10
 }
 
 test "tails that only add up to the minimum can't help, and aren't trimmed" {
-  var heap = ElasticHeap.new(100)
+  var heap = ElasticHeap.new(100, id: 1)
   blocks = [50, 50].map(size => heap.allocate(stretchy(10, size, 10)).handle)
   expect heap.allocate(Request.fixed(41)) fails NoRoom { minimum: 41 }
   expect blocks.all(handle => heap.get(handle)?.size == 50)
@@ -97,7 +97,7 @@ test "tails that only add up to the minimum can't help, and aren't trimmed" {
 
 test "losses are compared exactly in the largest region" {
   half = 1 << 55
-  var heap = ElasticHeap.new(2 * half)
+  var heap = ElasticHeap.new(2 * half, id: 1)
   _ = heap.allocate(stretchy(1, half, 1, value: Int.max_value()))
   cheaper = heap.allocate(stretchy(1, Int.max_value(), 1, value: Int.max_value() - 1)).handle
   changes = heap.allocate(Request.fixed(half - 1)).changes
@@ -105,7 +105,7 @@ test "losses are compared exactly in the largest region" {
 }
 
 test "bytes that are in use send the trim to a dearer tail" {
-  var heap = ElasticHeap.new(100)
+  var heap = ElasticHeap.new(100, id: 1)
   dear = heap.allocate(stretchy(10, 50, 10, value: 9)).handle
   cheap = heap.allocate(stretchy(10, 50, 10, value: 2)).handle
   (marked, trimmed) = each((30, cheap), (31, dear))
@@ -114,7 +114,7 @@ test "bytes that are in use send the trim to a dearer tail" {
 }
 
 test "a full block can be trimmed again once its mark is lowered" {
-  var heap = ElasticHeap.new(50)
+  var heap = ElasticHeap.new(50, id: 1)
   full = heap.allocate(stretchy(10, 50, 10)).handle
   heap.mark_in_use(full, 50)
   expect heap.allocate(Request.fixed(1)) fails NoRoom { .. }
@@ -123,7 +123,7 @@ test "a full block can be trimmed again once its mark is lowered" {
 }
 
 test "an owner who missed a trim can't mark the bytes that it lost" {
-  var heap = ElasticHeap.new(50)
+  var heap = ElasticHeap.new(50, id: 1)
   trimmed = heap.allocate(stretchy(10, 50, 10)).handle
   _ = heap.allocate(Request.fixed(10))
   expect heap.mark_in_use(trimmed, 41) fails OutsideBlock { bytes: 41, size: 40 }
@@ -132,7 +132,7 @@ test "an owner who missed a trim can't mark the bytes that it lost" {
 
 test "thousands of tails are trimmed in order of value, and all grow back" {
   count = 5000
-  var heap = ElasticHeap.new(count * 16), rng = random.new(1)
+  var heap = ElasticHeap.new(count * 16, id: 1), rng = random.new(1)
   var values = List.filled_by(count, value => value)
   rng.shuffle(edit values)
   var owners = values.map(value => (value, heap.allocate(stretchy(8, 16, 8, value)).handle))
@@ -152,7 +152,7 @@ test "thousands of tails are trimmed in order of value, and all grow back" {
 }
 
 test "offsets are aligned to whatever divides every minimum and step" {
-  var heap = ElasticHeap.new(10_007), rng = random.new(1), handles = List<Handle>()
+  var heap = ElasticHeap.new(10_007, id: 1), rng = random.new(1), handles = List<Handle>()
   for _ in 0..500 {
     request = stretchy(64 * rng.between(1, 5), rng.between(320, 2000), 64 * rng.between(1, 5))
     placed = heap.allocate(request) catch NoRoom(_) {
@@ -166,7 +166,7 @@ test "offsets are aligned to whatever divides every minimum and step" {
 }
 
 test "a step that's larger than the region is never taken" {
-  var heap = ElasticHeap.new(100)
+  var heap = ElasticHeap.new(100, id: 1)
   expect heap.allocate(stretchy(1, Int.max_value(), Int.max_value() - 1)).size == 1
   expect heap.allocate(Request.fixed(100)) fails NoRoom { .. }
   expect heap.free(heap.allocate(Request.fixed(99)).handle) == []
@@ -176,7 +176,7 @@ type Count = Int where it >= 1
 data Wish { minimum: Count, preferred: Count, step: Count, value: Count }
 
 test "numbers of any size overflow nothing" (capacity: Size, wishes: List<Wish>) {
-  var heap = ElasticHeap.new(capacity), handles = List<Handle>()
+  var heap = ElasticHeap.new(capacity, id: 1), handles = List<Handle>()
   for wish in wishes {
     request = stretchy(wish.minimum, max(wish.minimum, wish.preferred), wish.step, wish.value)
     handles.push((heap.allocate(request) catch NoRoom(_) { continue }).handle)
@@ -195,7 +195,7 @@ test "a refusal says what was wrong" {
     (stretchy(11, 20, 1), "there's no room for a block of 11 bytes"),
   )
 
-  var heap = ElasticHeap.new(10)
+  var heap = ElasticHeap.new(10, id: 1)
   expect ("{heap.allocate(request).size} bytes" catch problem { "{problem}" }) == message
 }
 
@@ -203,7 +203,7 @@ expect "{UnknownBlock {}}" == "the handle doesn't name a block in this heap"
 expect "{OutsideBlock { bytes: 41, size: 40 }}" == "can't mark 41 bytes in a block of 40"
 
 test "a handle from another heap is refused if it matches no block in this one" {
-  var large = ElasticHeap.new(10), small = ElasticHeap.new(10)
+  var large = ElasticHeap.new(10, id: 1), small = ElasticHeap.new(10, id: 1)
   foreign = [1, 1, 1].map(size => large.allocate(Request.fixed(size)).handle)[2]
   _ = small.allocate(Request.fixed(1))
   expect small.get(foreign) is none
@@ -213,7 +213,7 @@ test "a handle from another heap is refused if it matches no block in this one" 
 
 test "among equal losses, the same calls trim the same blocks" {
   count = each(10, 1500)
-  var first = ElasticHeap.new(count * 16), second = ElasticHeap.new(count * 16)
+  var first = ElasticHeap.new(count * 16, id: 1), second = ElasticHeap.new(count * 16, id: 1)
   for _ in 0..2 * count {
     expect first.allocate(stretchy(8, 16, 8)) == second.allocate(stretchy(8, 16, 8))
   }

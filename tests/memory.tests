@@ -23,7 +23,7 @@ test "buffers that fill up don't make the heap's records grow" {
   tasks.isolated(limits: limits, () => {
     (count, size) = (2000, 1 << 20)
     request = Request { minimum: 1, preferred: size, step: 1, value: 1 }
-    var heap = ElasticHeap.new(count * size)
+    var heap = ElasticHeap.new(count * size, id: 1)
     handles = List.filled_by(count, _ => heap.allocate(request).handle)
     for halvings in 0..20 {
       for handle in handles { heap.mark_in_use(handle, size - (size >> halvings)) }
@@ -58,7 +58,7 @@ test "a heap's records depend on how many blocks it has had at once, and on noth
 ) {
   count = each(300, 1100)
   tasks.isolated(limits: limits, () => {
-    var heap = ElasticHeap.new(Size.largest()), rng = random.new(seed)
+    var heap = ElasticHeap.new(Size.largest(), id: 1), rng = random.new(seed)
     for _ in 0..120 {
       send_wave(edit heap, edit rng, count)
       expect memory_used() <= allowance(count)

@@ -8,7 +8,7 @@ type Player { cpu: ElasticHeap, gpu: ElasticHeap, text: Handle, frame: Handle }
 
 // The text and the frame are each the first block of their heap. All of the frame is in use.
 fn Player.new() -> Player {
-  var cpu = ElasticHeap.new(1000), gpu = ElasticHeap.new(1000)
+  var cpu = ElasticHeap.new(1000, id: 1), gpu = ElasticHeap.new(1000, id: 2)
   text = cpu.allocate(Request.fixed(100)).handle
   frame = gpu.allocate(frame_request).handle
   gpu.mark_in_use(frame, 1000)
@@ -41,10 +41,17 @@ test "one Map can keep the owners of both heaps' blocks" {
 }
 
 test "a handle that outlives its heap frees nothing in the heap that replaces it" {
-  var heap = ElasticHeap.new(1000)
+  var heap = ElasticHeap.new(1000, id: 1)
   kept = heap.allocate(Request.fixed(100)).handle
-  heap = ElasticHeap.new(2000)
+  heap = ElasticHeap.new(2000, id: 2)
   _ = heap.allocate(Request.fixed(600))
   expect heap.free(kept) fails UnknownBlock {}
   expect heap.allocate(Request.fixed(50)).offset == 600
+}
+
+const extreme_ids = [0, -1, 1 << 32, Int.max_value(), Int.min_value()]
+
+test "a heap gives back any id" {
+  id = extreme_ids[each(0..extreme_ids.size)]
+  expect ElasticHeap.new(10, id).id == id
 }
