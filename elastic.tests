@@ -10,8 +10,8 @@ data Owner { handle: Handle, request: Request, offset: Int, size: Int, in_use: I
 // The owners are in the order of their offsets.
 type World { heap: ElasticHeap, capacity: Int, owners: List<Owner> = [], freed: List<Handle> = [] }
 
-fn World.new(capacity: Size, scan_limit: Size) -> World {
-  World { heap: ElasticHeap.with_scan_limit(capacity, id: 1, scan_limit: scan_limit), capacity }
+fn World.new(capacity: Size, id: Int, scan_limit: Size) -> World {
+  World { heap: ElasticHeap.with_scan_limit(capacity, id, scan_limit), capacity }
 }
 
 // Where the block at this position starts, or the region's end if it's past the last block.
@@ -112,6 +112,15 @@ fn World.mark(edit self, at: Int, bytes: Int) {
   }
 }
 
+// Every handle that the heap has given out, whether or not it's been freed.
+fn World.handles(self) -> List<Handle> { @owners.map(owner => owner.handle) + @freed }
+
+fn World.expect_unknown(edit self, handle: Handle, bytes: Int) {
+  expect @heap.free(handle) fails UnknownBlock {}
+  expect @heap.mark_in_use(handle, bytes) fails UnknownBlock {}
+  expect @heap.get(handle) is none and not @heap.has(handle)
+}
+
 fn World.expect_rules(self) {
   // No block overlaps another or leaves the region.
   expect @holes().all(hole => hole >= 0)
@@ -142,10 +151,7 @@ fn World.take_step(edit self, step: Step) {
     :free(pick) => if not @owners.is_empty() { @free(Int(pick) % @owners.size) }
     :mark(pick, bytes) => if not @owners.is_empty() { @mark(Int(pick) % @owners.size, bytes) }
     :use_freed(pick) => if not @freed.is_empty() {
-      handle = @freed[Int(pick) % @freed.size]
-      expect @heap.free(handle) fails UnknownBlock {}
-      expect @heap.mark_in_use(handle, 0) fails UnknownBlock {}
-      expect @heap.get(handle) is none
+      @expect_unknown(@freed[Int(pick) % @freed.size], bytes: 0)
     }
   }
 
@@ -157,13 +163,35 @@ test "a small heap keeps the rules through any calls" (
   scan_limit: Small,
   steps: List<Step>,
 ) {
-  var world = World.new(capacity, scan_limit)
+  var world = World.new(capacity, id: 1, scan_limit: scan_limit)
   for step in steps { world.take_step(step) }
+}
+
+test "a heap refuses every handle of a heap with another id, whatever both have been through" (
+  id: Int,
+  other_id: Int,
+  other_steps: List<Step>,
+  steps: List<Step>,
+  bytes: Int,
+) {
+  if id == other_id { return }
+  var other = World.new(200, other_id, scan_limit: 4), world = World.new(200, id, scan_limit: 4)
+  for step in other_steps { other.take_step(step) }
+
+  for step in steps {
+    world.take_step(step)
+    for foreign in other.handles() {
+      world.expect_unknown(foreign, bytes)
+      expect not world.handles().has(foreign)
+    }
+
+    world.expect_rules()
+  }
 }
 
 test "a crowded heap keeps the rules through a long run" {
   scale = each(4, 40, 1000)
-  var rng = random.new(scale), world = World.new(scale * 60, scan_limit: each(0, 30, 1000))
+  var rng = random.new(scale), world = World.new(scale * 60, id: 1, scan_limit: each(0, 30, 1000))
   for _ in 0..1500 {
     if world.owners.is_empty() or rng.chance(0.5) {
       minimum = rng.between(1, scale)

@@ -1,4 +1,4 @@
-// Laws about several blocks or several calls. They use only what a program that imports the package
+// Laws about several blocks, calls or heaps. They use only what a program that imports the package
 // can see. This file has no `pub module` line, so it's only here for its proofs.
 
 import ./elastic { ElasticHeap, Handle, Request }
@@ -52,4 +52,25 @@ pub fn a_freed_handle_stays_dead(edit heap: ElasticHeap, gone: Handle, calls: [C
       :mark_in_use(handle, bytes) => heap.mark_in_use(handle, bytes) catch _ { continue }
     }
   }
+}
+
+// A heap has each handle as it gives it out, in a list of changes too, and its id never changes.
+// `other` can be that heap as it was then, so this covers a handle whose block or heap is gone.
+pub proof fn no_handle_is_in_two_heaps(heap: ElasticHeap, other: ElasticHeap, theirs: Handle) {
+  claim if heap.id != other.id and other.has(theirs) {
+    not heap.has(theirs) and heap.get(theirs) is none
+  }
+}
+
+// A handle that's passed to the wrong heap frees nothing there, and marks nothing.
+pub fn a_foreign_handle_changes_nothing(
+  edit heap: ElasticHeap,
+  other: ElasticHeap,
+  theirs: Handle,
+  bytes: Int,
+) {
+  claim if (old heap).id != other.id and other.has(theirs) { identical(heap, old heap) }
+
+  heap.mark_in_use(theirs, bytes) catch _ {}
+  _ = heap.free(theirs) catch _ { return }
 }

@@ -1,6 +1,6 @@
 // A player has one heap for main memory and one for the GPU, and mixes up their handles.
 
-import elastic { ElasticHeap, Extent, Handle, NoRoom, Request, UnknownBlock }
+import elastic { ElasticHeap, Extent, Handle, NoRoom, Request, Resize, UnknownBlock }
 
 const frame_request = Request { minimum: 200, preferred: 1000, step: 100, value: 1 }
 
@@ -49,9 +49,29 @@ test "a handle that outlives its heap frees nothing in the heap that replaces it
   expect heap.allocate(Request.fixed(50)).offset == 600
 }
 
-const extreme_ids = [0, -1, 1 << 32, Int.max_value(), Int.min_value()]
+test "a list of changes has its own heap's handles" {
+  var heaps = [7, 8].map(id => ElasticHeap.new(1000, id))
+  frames = [0, 1].map(at => heaps[at].allocate(frame_request).handle)
+  for at, frame in frames {
+    newcomer = heaps[at].allocate(Request.fixed(250))
+    expect newcomer.offset == 700
+    expect newcomer.changes == [Resize { handle: frame, old_size: 1000, new_size: 700 }]
+    expect heaps[1 - at].free(newcomer.changes[0].handle) fails UnknownBlock {}
+    growth = heaps[at].free(newcomer.handle)
+    expect growth == [Resize { handle: frame, old_size: 700, new_size: 1000 }]
+  }
+}
 
-test "a heap gives back any id" {
-  id = extreme_ids[each(0..extreme_ids.size)]
-  expect ElasticHeap.new(10, id).id == id
+test "a heap gives back any id, and is told apart by it" {
+  ids = [0, -1, 1 << 32, Int.max_value(), Int.min_value()]
+  var heaps = ids.map(id => ElasticHeap.new(10, id)), handles = List<Handle>()
+  for at, id in ids {
+    placed = heaps[at].allocate(Request.fixed(10))
+    expect heaps[at].id == id and placed.offset == 0
+    handles.push(placed.handle)
+  }
+
+  for at, heap in heaps {
+    for owner, handle in handles { expect heap.has(handle) == (owner == at) }
+  }
 }
