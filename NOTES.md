@@ -1,7 +1,6 @@
 # Notes
 
 ## Open questions about the spec
-- **Should a heap refuse another heap's handle?** It can't tell. The first blocks of any two heaps have equal handles, so passing one to the wrong heap's `free` frees somebody else's block, marked bytes and all. So does a handle that's kept after its heap is replaced by a new one. To refuse those, `new` would have to take an id from its caller, or draw one from a port that every importer then has to grant.
 - **Does a trim have to be fast among tens of thousands of blocks?** The spec sets no speed. Some ordinary mixes make every trim look at every block, as README.md shows. Avoiding that would take a new index that keeps like tails together, or settling for nearly the least loss.
 - **May a minimum be 0?** The spec doesn't say. It's refused, because a block that was trimmed to nothing would have no place left to grow back from.
 - **Is a list of size changes ever longer than one?** Not today. Blocks don't move and each keeps its minimum, so a newcomer can only reach into one tail, and a freed block has only one tail beside it. The calls return a list all the same, as the spec asks.
@@ -16,6 +15,7 @@
 6. My block grows back as soon as there's room behind it.
 7. I'm told of every change to my block's size, and a call that's refused changes no block.
 8. My handle names my block until I free it, and nothing after that.
+9. A handle from a heap with another id never names, frees or marks a block in my heap.
 
 ## Other rules
 - A preferred size that falls between two steps is rounded down.

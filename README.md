@@ -37,13 +37,14 @@ fn main() {
 | `allocate(request)` | Returns the new block's `handle`, `offset` and `size`, and the `changes` that made room for it. | `NoRoom`, `BadRequest` |
 | `free(handle)` | Frees a block, and returns the changes of size that follow. | `UnknownBlock` |
 | `mark_in_use(handle, bytes)` | Protects the block's first `bytes` bytes from trims. It replaces the last mark, so 0 clears it. | `UnknownBlock`, `OutsideBlock` |
-| `get(handle)` | Returns the block's `offset`, `size` and `in_use` as they are now, or none if it's been freed. | |
-| `has(handle)` | Says whether the block is still allocated. | |
+| `get(handle)` | Returns the block's `offset`, `size` and `in_use` as they are now, or none if it's been freed or is another heap's. | |
+| `has(handle)` | Says whether the block is still allocated in this heap. | |
 
 - A minimum and a step are at least 1, and a value is at least 0.
 - If every minimum and step is a multiple of some alignment, then so is every offset.
 - Bytes that a block gains hold whatever was there before.
-- A handle can be a Map's key. Use it only with its own heap, since in another it may name some other block.
+- A heap treats a handle from a heap with another id as it treats a freed one. Their handles are never equal, so one Map can have both heaps' handles as its keys.
+- **Give each heap an id of its own, also when it replaces another.** Heaps with the same id can't be told apart, so one's handle may name, free or mark a block in the other.
 
 demo/main.stet is a video player with real bytes, which draws its region after each event. Build it with `stet build demo/main.stet -o tmp/demo`.
 
@@ -68,7 +69,7 @@ Those are averages. In the last column every trim looks at every block, and two 
 The heap's records are outside the region. They usually take 150 to 400 bytes for each block, and at most 1,000 for each plus 100 KB. That goes by the most blocks that it has had at once, since a freed block's record is kept for the next.
 
 ## What's proved
-These hold for every heap, of any size, after any calls. The claims are on the calls in elastic.stet, in terms of what `get` returns, so your own proofs can use them. proved.stet has the laws about several blocks or calls.
+These hold for every heap, of any size, after any calls. The claims are on the calls in elastic.stet, in terms of what `get` returns, so your own proofs can use them. proved.stet has the laws about several blocks, calls or heaps.
 
 **Your block**
 - It's inside the region, and shares no byte with another.
@@ -83,13 +84,17 @@ These hold for every heap, of any size, after any calls. The claims are on the c
 - A valid request is refused only if no trims, of any blocks, could clear a place for its minimum.
 - No other place for its minimum would have lost less value, and a trim takes the fewest steps that make room.
 
+**Heaps with different ids**
+- A heap keeps the id that it was given.
+- A handle that one of them gave out, for a new block or in a list of changes, names no block in the other, and so equals none of the other's handles. Passing it to the other's `free` or `mark_in_use` fails with `UnknownBlock`, and changes nothing.
+
 **Every call**
 - A call that fails changes no block.
 - A call ends, and doesn't panic. There's one exception, which is the one call of `panic` that `stet add` reports: a heap's 2^63rd allocation, when it has run out of handles. That would take 29,000 years at ten million a second.
 
 ### Where the proofs stop
 - They're about offsets and sizes. It's up to you to pass each change on to its owner, to mark bytes before you write them, and to stay inside your block.
-- A handle from another heap breaks none of these rules, but it may name somebody else's block.
+- A handle from another heap with the same id breaks none of these rules, but it may name somebody else's block.
 - They assume the claims of Stet's std and bitset, and that there's memory for the heap's own records and stack for a search that's under 60 calls deep.
 - They say nothing of speed or memory use, or of the demo and the benchmark.
 

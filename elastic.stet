@@ -19,9 +19,9 @@ import ./internal/trims { Trims, is_cheapest }
 pub type Request = request.Request
 pub type BadRequest = request.BadRequest
 
-// Names a block until it's freed, and nothing after that. It can be a Map's key. Use it only with
-// the heap that it came from.
-pub type Handle { slot: Size, serial: Int } where serial >= 1
+// Names a block until it's freed, and nothing after that. It can be a Map's key. It names nothing
+// in a heap with another id, and equals none of that heap's handles.
+pub type Handle { heap_id: Int, slot: Size, serial: Int } where serial >= 1
 
 pub Handle is Equal
 
@@ -70,7 +70,8 @@ pub unique type ElasticHeap {
     }
   }
 
-// Makes a heap for a region of `capacity` bytes.
+// Makes a heap for a region of `capacity` bytes. Give each heap an id of its own, also when it
+// replaces another, since heaps with the same id can't tell their handles apart.
 pub fn ElasticHeap.new(capacity: Size, id: Int) -> ElasticHeap {
   claim terminates
   claim never panics
@@ -184,7 +185,8 @@ pub fn ElasticHeap.allocate(edit self, wanted: Request) -> Allocation fails BadR
     }
   }
 
-  Allocation { handle: Handle { slot, serial }, offset: block.offset, size: block.size, changes }
+  handle = Handle { heap_id: @id, slot, serial }
+  Allocation { handle, offset: block.offset, size: block.size, changes }
 }
 
 // Frees a block, and returns the growth of the block before it, if that one can use the room.
@@ -236,7 +238,7 @@ pub fn ElasticHeap.mark_in_use(edit self, handle: Handle, bytes: Int)
   @trims.note_change(handle.slot)
 }
 
-// Returns where a block is now, or none if it has been freed.
+// Returns where a block is now, or none if it has been freed or is another heap's.
 pub fn ElasticHeap.get(self, handle: Handle) -> Extent? {
   claim terminates
   claim never panics
@@ -255,12 +257,14 @@ pub fn ElasticHeap.get(self, handle: Handle) -> Extent? {
   Extent { offset: block.offset, size: block.size, in_use: block.in_use }
 }
 
-// Says whether a block is still allocated.
+// Says whether a block is still allocated in this heap.
 pub fn ElasticHeap.has(self, handle: Handle) -> Bool {
   claim terminates
   claim never panics
 
-  @ring.slots.get(handle.slot) is some(slot) and slot.serial == handle.serial
+  handle.heap_id == @id
+    and @ring.slots.get(handle.slot) is some(slot)
+    and slot.serial == handle.serial
 }
 
 // Returns the slot whose hole a newcomer should have, or none if no hole fits its minimum.
@@ -284,7 +288,8 @@ fn ElasticHeap.changes_since(self, slot: Size, old_size: Size) -> List<Resize> {
 
   new_size = @ring.slots[slot].block.size
   if new_size == old_size { return [] }
-  [Resize { handle: Handle { slot, serial: @ring.slots[slot].serial }, old_size, new_size }]
+  handle = Handle { heap_id: @id, slot, serial: @ring.slots[slot].serial }
+  [Resize { handle, old_size, new_size }]
 }
 
 // This has to follow every change to a block's size or hole.

@@ -7,7 +7,7 @@ spec fn ElasticHeap.handle_at(self, slot: Size) -> Handle {
   require @ring.is_owned(slot)
   claim @has(result)
 
-  Handle { slot, serial: @ring.slots[slot].serial }
+  Handle { heap_id: @id, slot, serial: @ring.slots[slot].serial }
 }
 
 proof fn block_is_in_the_way(heap: ElasticHeap, slot: Int, start: Int, size: Int) {

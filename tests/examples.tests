@@ -202,7 +202,7 @@ test "a refusal says what was wrong" {
 expect "{UnknownBlock {}}" == "the handle doesn't name a block in this heap"
 expect "{OutsideBlock { bytes: 41, size: 40 }}" == "can't mark 41 bytes in a block of 40"
 
-test "a handle from another heap is refused if it matches no block in this one" {
+test "a handle from a heap with the same id is refused if it matches no block in this one" {
   var large = ElasticHeap.new(10, id: 1), small = ElasticHeap.new(10, id: 1)
   foreign = [1, 1, 1].map(size => large.allocate(Request.fixed(size)).handle)[2]
   _ = small.allocate(Request.fixed(1))
