@@ -16,6 +16,7 @@
 7. I'm told of every change to my block's size, and a call that's refused changes no block.
 8. My handle names my block until I free it, and nothing after that.
 9. A handle from a heap with another id never names, frees or marks a block in my heap.
+10. The same calls give the same offsets, sizes and changes of size, whatever the heap's id.
 
 ## Other rules
 - A preferred size that falls between two steps is rounded down.

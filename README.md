@@ -87,6 +87,7 @@ These hold for every heap, of any size, after any calls. The claims are on the c
 **Heaps with different ids**
 - A heap keeps the id that it was given.
 - A handle that one of them gave out, for a new block or in a list of changes, names no block in the other, and so equals none of the other's handles. Passing it to the other's `free` or `mark_in_use` fails with `UnknownBlock`, and changes nothing.
+- The id has no effect on any offset, size or trim. Two heaps of the same capacity that are given the same calls, each with its own handles, make the same choices, even among equal losses.
 
 **Every call**
 - A call that fails changes no block.
@@ -101,7 +102,6 @@ These hold for every heap, of any size, after any calls. The claims are on the c
 ### What's only tested
 - A newcomer's hole is within an eighth of the tightest one, and it starts at the front of that hole.
 - Offsets are aligned to whatever divides every minimum and step.
-- The same calls give the same answers, even among equal losses.
 - The limit on the heap's memory, and that a steady turnover of blocks reuses its records.
 - Which `BadRequest` a bad request gets, the numbers in a failure, and its message.
 

@@ -310,7 +310,7 @@ pub proof fn blocks_grow_when_they_can(heap: ElasticHeap, handle: Handle) {
   }
 }
 
-// The claims above are written in these terms, which are never compiled.
+// The claims above, and those in proved.stet, are written in these terms, which are never compiled.
 
 // The request that a block was allocated for, with its preferred size rounded down to a whole step.
 pub spec fn ElasticHeap.request_of(self, handle: Handle) -> Request? {
@@ -422,3 +422,14 @@ pub spec fn ElasticHeap.changed_only(
       }
     }
 }
+
+// Says that two heaps are the same in everything but their ids.
+pub spec fn ElasticHeap.is_twin_of(self, other: ElasticHeap) -> Bool {
+  @capacity == other.capacity
+    and identical(@ring, other.ring)
+    and identical(@holes, other.holes)
+    and identical(@trims, other.trims)
+}
+
+// The handle for the same block in a twin heap that has this id.
+pub spec fn Handle.in_twin(self, id: Int) -> Handle { Handle { ..self, heap_id: id } }

@@ -23,6 +23,8 @@ fn World.holes(self) -> List<Int> {
   holes
 }
 
+fn World.layout(self) -> List<(Int, Int)> { @owners.map(owner => (owner.offset, owner.size)) }
+
 fn size_in(request: Request, room: Int) -> Int {
   var size = request.minimum
   while size + request.step <= min(room, request.preferred) { size += request.step }
@@ -186,6 +188,20 @@ test "a heap refuses every handle of a heap with another id, whatever both have 
     }
 
     world.expect_rules()
+  }
+}
+
+test "the same calls give the same offsets and sizes, whatever the id" (
+  id: Int,
+  other_id: Int,
+  scan_limit: Small,
+  steps: List<Step>,
+) {
+  var world = World.new(200, id, scan_limit), twin = World.new(200, other_id, scan_limit)
+  for step in steps {
+    world.take_step(step)
+    twin.take_step(step)
+    expect world.layout() == twin.layout()
   }
 }
 

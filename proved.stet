@@ -1,7 +1,7 @@
 // Laws about several blocks, calls or heaps. They use only what a program that imports the package
 // can see. This file has no `pub module` line, so it's only here for its proofs.
 
-import ./elastic { ElasticHeap, Handle, Request }
+import ./elastic { Allocation, ElasticHeap, Handle, Request, Resize }
 
 pub proof fn no_byte_is_in_two_blocks(heap: ElasticHeap, a: Handle, b: Handle) {
   claim if a != b and heap.get(a) is some(first) and heap.get(b) is some(second) {
@@ -73,4 +73,83 @@ pub fn a_foreign_handle_changes_nothing(
 
   heap.mark_in_use(theirs, bytes) catch _ {}
   _ = heap.free(theirs) catch _ { return }
+}
+
+// The id has no effect on any offset, size or trim. Heaps that differ only in their ids start as
+// twins, and twins that are given the same call answer it alike and stay twins.
+pub proof fn new_heaps_are_twins(capacity: Size, id: Int, other_id: Int) {
+  claim ElasticHeap.new(capacity, id).is_twin_of(ElasticHeap.new(capacity, other_id))
+}
+
+pub proof fn twins_get_alike(a: ElasticHeap, in_a: Handle, b: ElasticHeap, in_b: Handle) {
+  require are_twins(a, in_a, b, in_b)
+  claim a.get(in_a) == b.get(in_b)
+}
+
+pub fn twins_allocate_alike(
+  edit a: ElasticHeap,
+  edit b: ElasticHeap,
+  request: Request,
+) -> ProofOnly<Bool> {
+  proved require a.is_twin_of(b)
+  claim result and a.is_twin_of(b)
+
+  from_a: Allocation? = a.allocate(request) catch _ { none }
+  from_b: Allocation? = b.allocate(request) catch _ { none }
+  proof_only(
+    if from_a is some(first) {
+      from_b is some(second)
+        and are_twins(a, first.handle, b, second.handle)
+        and (first.offset, first.size) == (second.offset, second.size)
+        and are_alike(a, first.changes, b, second.changes)
+    } else {
+      from_b is none
+    }
+  )
+}
+
+pub fn twins_free_alike(
+  edit a: ElasticHeap,
+  in_a: Handle,
+  edit b: ElasticHeap,
+  in_b: Handle,
+) -> ProofOnly<Bool> {
+  proved require are_twins(a, in_a, b, in_b)
+  claim result and a.is_twin_of(b)
+
+  from_a: List<Resize>? = a.free(in_a) catch _ { none }
+  from_b: List<Resize>? = b.free(in_b) catch _ { none }
+  proof_only(
+    if from_a is some(first) {
+      from_b is some(second) and are_alike(a, first, b, second)
+    } else {
+      from_b is none
+    }
+  )
+}
+
+pub fn twins_mark_alike(
+  edit a: ElasticHeap,
+  in_a: Handle,
+  edit b: ElasticHeap,
+  in_b: Handle,
+  bytes: Int,
+) {
+  proved require are_twins(a, in_a, b, in_b)
+  claim a.is_twin_of(b)
+
+  a.mark_in_use(in_a, bytes) catch _ {}
+  b.mark_in_use(in_b, bytes) catch _ {}
+}
+
+// Says that the heaps are twins, and that each handle is its own heap's for the same block.
+spec fn are_twins(a: ElasticHeap, in_a: Handle, b: ElasticHeap, in_b: Handle) -> Bool {
+  a.is_twin_of(b) and in_a == in_b.in_twin(a.id) and in_b == in_a.in_twin(b.id)
+}
+
+spec fn are_alike(a: ElasticHeap, from_a: [Resize], b: ElasticHeap, from_b: [Resize]) -> Bool {
+  from_a.size == from_b.size and every at, change in from_a {
+    are_twins(a, change.handle, b, from_b[at].handle)
+      and (change.old_size, change.new_size) == (from_b[at].old_size, from_b[at].new_size)
+  }
 }
