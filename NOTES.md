@@ -1,10 +1,7 @@
 # Notes
 
 ## Open questions about the spec
-- **Does a trim have to be fast among tens of thousands of blocks?** The spec sets no speed. Some ordinary mixes make every trim look at every block, as README.md shows. Avoiding that would take a new index that keeps like tails together, or settling for nearly the least loss.
-- **May a minimum be 0?** The spec doesn't say. It's refused, because a block that was trimmed to nothing would have no place left to grow back from.
-- **Is a list of size changes ever longer than one?** Not today. Blocks don't move and each keeps its minimum, so a newcomer can only reach into one tail, and a freed block has only one tail beside it. The calls return a list all the same, as the spec asks.
-- **Should a valuable newcomer trim more than its minimum needs?** It doesn't. The spec asks for the least loss, so a newcomer that has to trim often starts at its minimum.
+None.
 
 ## Rules that must always hold
 1. My block never moves, and none of its bytes is in another block or outside the region.
@@ -21,7 +18,10 @@
 ## Other rules
 - A preferred size that falls between two steps is rounded down.
 - A newcomer gets the largest size that any hole can give it. It starts at the front of a hole that's within an eighth of the tightest one for that size.
+- A newcomer trims only for its minimum, however valuable it is.
 - A newcomer that trims a tail starts at that block's new end, and takes any whole steps of its own that fit in what the trim freed.
 - A trimmed block can't grow past a newcomer in its old tail, so it waits until that one is freed.
+- Changes come as a list, though today it has one at most.
 - Growth happens during `free`, and can't be put off.
+- A trim keeps the exact least loss, even where that means looking at every block.
 - Among equal losses the heap may trim any, but the same calls always give the same answers. A refused `allocate` counts as one of those calls, since it can change how a later tie falls.
