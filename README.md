@@ -38,6 +38,7 @@ fn main() {
 | `free(handle)` | Frees a block, and returns the changes of size that follow. | `UnknownBlock` |
 | `mark_in_use(handle, bytes)` | Protects the block's first `bytes` bytes from trims. It replaces the last mark, so 0 clears it. | `UnknownBlock`, `OutsideBlock` |
 | `get(handle)` | Returns the block's `offset`, `size` and `in_use` as they are now, or none if it's been freed or is another heap's. | |
+| `request_of(handle)` | Returns the block's present terms as a Request, with the preferred size rounded down, or none if it's been freed or is another heap's. | |
 | `has(handle)` | Says whether the block is still allocated in this heap. | |
 
 - A minimum and a step are at least 1, and a value is at least 0.

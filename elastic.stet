@@ -257,6 +257,18 @@ pub fn ElasticHeap.get(self, handle: Handle) -> Extent? {
   Extent { offset: block.offset, size: block.size, in_use: block.in_use }
 }
 
+// Returns a block's present terms, with the preferred size rounded down to a whole step, or none if
+// it has been freed or is another heap's.
+pub fn ElasticHeap.request_of(self, handle: Handle) -> Request? {
+  claim terminates
+  claim never panics
+  claim (result is not none) == @has(handle)
+
+  if not @has(handle) { return none }
+  terms = @ring.slots[handle.slot].block.terms
+  Request { minimum: terms.minimum, preferred: terms.largest, step: terms.step, value: terms.value }
+}
+
 // Says whether a block is still allocated in this heap.
 pub fn ElasticHeap.has(self, handle: Handle) -> Bool {
   claim terminates
@@ -311,13 +323,6 @@ pub proof fn blocks_grow_when_they_can(heap: ElasticHeap, handle: Handle) {
 }
 
 // The claims above, and those in proved.stet, are written in these terms, which are never compiled.
-
-// The request that a block was allocated for, with its preferred size rounded down to a whole step.
-pub spec fn ElasticHeap.request_of(self, handle: Handle) -> Request? {
-  if not @has(handle) { return none }
-  terms = @ring.slots[handle.slot].block.terms
-  Request { minimum: terms.minimum, preferred: terms.largest, step: terms.step, value: terms.value }
-}
 
 // Says that a handle names no block, and is too old for the heap to give it out.
 pub spec fn ElasticHeap.has_expired(self, handle: Handle) -> Bool {

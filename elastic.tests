@@ -121,6 +121,7 @@ fn World.expect_unknown(edit self, handle: Handle, bytes: Int) {
   expect @heap.free(handle) fails UnknownBlock {}
   expect @heap.mark_in_use(handle, bytes) fails UnknownBlock {}
   expect @heap.get(handle) is none and not @heap.has(handle)
+  expect @heap.request_of(handle) is none
 }
 
 fn World.expect_rules(self) {
@@ -132,6 +133,8 @@ fn World.expect_rules(self) {
     expect @heap.get(handle) == Extent { offset, size, in_use }
     expect size == size_in(request, @start_of(at + 1) - offset)
     expect in_use <= size
+    expect @heap.request_of(handle)
+      == Request { ..request, preferred: size_in(request, request.preferred) }
   }
 }
 
