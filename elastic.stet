@@ -34,9 +34,23 @@ pub data Resize { handle: Handle, old_size: Size, new_size: Size }
 // A new block, and the trims that made room for it. Tell their owners before the block is used.
 pub data Allocation { handle: Handle, offset: Size, size: Size, changes: List<Resize> }
 
+// A live block, and a whole new request for it.
+pub data NewTerms { handle: Handle, request: Request }
+
 pub data NoRoom { minimum: Int }
 pub data UnknownBlock {}
 pub data OutsideBlock { bytes: Int, size: Size }
+
+// The first entry of a list of new terms that can't be met. Positions count from 0.
+pub data BadEntry { position: Size, reason: EntryFault }
+
+// A block's room is its size plus the free bytes right behind it.
+pub type EntryFault =
+  | unknown_block
+  | repeated
+  | bad_request(BadRequest)
+  | minimum_over_room(room: Size)
+  | size_under_mark(size: Size, mark: Size)
 
 pub NoRoom is Shown {
   fn text(self) -> Text { "there's no room for a block of {@minimum} bytes" }
@@ -49,6 +63,25 @@ pub UnknownBlock is Shown {
 pub OutsideBlock is Shown {
   fn text(self) -> Text { "can't mark {@bytes} bytes in a block of {@size}" }
 }
+
+pub BadEntry is Shown {
+  fn text(self) -> Text { "entry {@position}: {@reason}" }
+}
+
+pub EntryFault is Shown {
+  fn text(self) -> Text {
+    match self {
+      :unknown_block => "{UnknownBlock {}}"
+      :repeated => "an earlier entry has the same handle"
+      :bad_request(problem) => "{problem}"
+      :minimum_over_room(room) => "the minimum is more than the block's room of {room} bytes"
+      :size_under_mark(size, mark) => "a size of {size} can't hold the {mark} bytes in use"
+    }
+  }
+}
+
+// A block that's ready to be put in a slot.
+data Draft { slot: Size, block: Block }
 
 // It's unique because a copy would hand out the same bytes again.
 pub unique type ElasticHeap {
@@ -238,6 +271,15 @@ pub fn ElasticHeap.mark_in_use(edit self, handle: Handle, bytes: Int)
   @trims.note_change(handle.slot)
 }
 
+// Gives each listed block its new terms, and the largest size that they allow in its room. Nobody
+// is trimmed for that. If any entry is bad, no block changes.
+pub fn ElasticHeap.change_terms(edit self, entries: [NewTerms]) -> List<Resize> fails BadEntry {
+  drafts = @drafts_for(entries)
+  originals = drafts.map(draft => Draft { ..draft, block: @ring.slots[draft.slot].block })
+  install(edit @ring, edit @holes, edit @trims, drafts)
+  originals.flat_map(original => @changes_since(original.slot, original.block.size))
+}
+
 // Returns where a block is now, or none if it has been freed or is another heap's.
 pub fn ElasticHeap.get(self, handle: Handle) -> Extent? {
   claim terminates
@@ -294,6 +336,42 @@ fn ElasticHeap.hole_for(self, terms: Terms) -> Size? {
   @holes.fitting(terms.size_within(largest))
 }
 
+// Checks the entries in order, and returns the block that each would make. No block moves, so one
+// entry can't change the room that another has.
+fn ElasticHeap.drafts_for(self, entries: [NewTerms]) -> List<Draft> fails BadEntry {
+  var drafts = List<Draft>(), listed = Set<Size>()
+  for position, entry in entries {
+    slot = entry.handle.slot
+    if not @has(entry.handle) { fail BadEntry { position, reason: :unknown_block } }
+    if not listed.add(slot) { fail BadEntry { position, reason: :repeated } }
+    block = revise(@ring.slots[slot].block, entry.request) catch reason {
+      fail BadEntry { position, reason }
+    }
+
+    drafts.push(Draft { slot, block })
+  }
+
+  drafts
+}
+
+fn revise(block: Block, request: Request) -> Block fails EntryFault {
+  require block.offset >= 0
+
+  terms = Terms.of(request) catch problem { fail EntryFault.bad_request(problem) }
+  room = block.span()
+  if terms.minimum > room { fail EntryFault.minimum_over_room(room) }
+  size = terms.size_within(room)
+  if size < block.in_use { fail EntryFault.size_under_mark(size, block.in_use) }
+  block.with_terms(terms)
+}
+
+fn install(edit ring: Ring, edit holes: Holes, edit trims: Trims, drafts: [Draft]) {
+  for draft in drafts {
+    ring.replace_block(draft.slot, draft.block)
+    reindex(edit holes, edit trims, draft.slot, draft.block.hole)
+  }
+}
+
 fn ElasticHeap.changes_since(self, slot: Size, old_size: Size) -> List<Resize> {
   proved require slot < @ring.slots.size
   proved require @ring.is_owned(slot) or @ring.slots[slot].block.size == old_size
@@ -304,7 +382,7 @@ fn ElasticHeap.changes_since(self, slot: Size, old_size: Size) -> List<Resize> {
   [Resize { handle, old_size, new_size }]
 }
 
-// This has to follow every change to a block's size or hole.
+// This has to follow every change to a block's size, hole or terms.
 inline fn reindex(edit holes: Holes, edit trims: Trims, slot: Size, hole: Size) {
   holes.set(slot, hole)
   trims.note_change(slot)

@@ -3,7 +3,7 @@
 // The model learns of offsets and sizes only from what the calls return, as an owner would. Where
 // the rules leave a choice, it checks that the heap's choice is a permitted one, and follows it.
 
-import random
+import random { Rng }
 
 data Owner { handle: Handle, request: Request, offset: Int, size: Int, in_use: Int = 0 }
 
@@ -114,6 +114,45 @@ fn World.mark(edit self, at: Int, bytes: Int) {
   }
 }
 
+fn World.room_of(self, at: Int) -> Int { @start_of(at + 1) - @owners[at].offset }
+
+fn World.fault_in(self, entry: NewTerms, earlier: [NewTerms]) -> EntryFault? {
+  NewTerms { handle, request } = entry
+  at = @owners.find_where(owner => owner.handle == handle) else return :unknown_block
+  if earlier.any(other => other.handle == handle) { return :repeated }
+  if request.minimum < 1 { return :bad_request(:minimum_below_one) }
+  if request.preferred < request.minimum { return :bad_request(:preferred_below_minimum) }
+  if request.step < 1 { return :bad_request(:step_below_one) }
+  if request.value < 0 { return :bad_request(:negative_value) }
+  if request.minimum > @room_of(at) { return :minimum_over_room(@room_of(at)) }
+  (size, mark) = (size_in(request, @room_of(at)), @owners[at].in_use)
+  if size < mark { :size_under_mark(size, mark) } else { none }
+}
+
+fn World.change_terms(edit self, entries: [NewTerms]) {
+  for position, entry in entries {
+    if @fault_in(entry, entries[..position]) is some(reason) {
+      expect @heap.change_terms(entries) fails BadEntry { position: reported, reason: given }
+        and (reported, given) == (position, reason)
+      return
+    }
+  }
+
+  var expected = List<Resize>()
+  for entry in entries {
+    at = @position_of(entry.handle)
+    (old_size, new_size) = (@owners[at].size, size_in(entry.request, @room_of(at)))
+    if new_size != old_size {
+      expected.push(Resize { handle: entry.handle, old_size, new_size })
+    }
+
+    @owners[at].request = entry.request
+  }
+
+  expect @heap.change_terms(entries) == expected
+  @apply(expected)
+}
+
 // Every handle that the heap has given out, whether or not it's been freed.
 fn World.handles(self) -> List<Handle> { @owners.map(owner => owner.handle) + @freed }
 
@@ -122,6 +161,10 @@ fn World.expect_unknown(edit self, handle: Handle, bytes: Int) {
   expect @heap.mark_in_use(handle, bytes) fails UnknownBlock {}
   expect @heap.get(handle) is none and not @heap.has(handle)
   expect @heap.request_of(handle) is none
+  expect @heap.change_terms([NewTerms { handle, request: Request.fixed(bytes) }]) fails BadEntry {
+    position: 0,
+    reason: :unknown_block,
+  }
 }
 
 fn World.expect_rules(self) {
@@ -142,21 +185,35 @@ fn World.expect_rules(self) {
 type Small = Int where 0 <= it <= 12
 data Wish { minimum: Small, spare: u8, step: Small, value: Small }
 
+fn Wish.request(self) -> Request {
+  Request {
+    minimum: @minimum + 1,
+    preferred: @minimum + 1 + @spare,
+    step: @step + 1,
+    value: @value,
+  }
+}
+
 // A u8 picks one of the blocks.
-type Step = allocate(Wish) | free(u8) | mark(u8, u8) | use_freed(u8)
+type Step =
+  | allocate(Wish)
+  | free(u8)
+  | mark(u8, u8)
+  | use_freed(u8)
+  | change_terms(List<(u8, Wish)>)
 
 fn World.take_step(edit self, step: Step) {
   match step {
-    :allocate(wish) => @allocate(Request {
-      minimum: wish.minimum + 1,
-      preferred: wish.minimum + 1 + wish.spare,
-      step: wish.step + 1,
-      value: wish.value,
-    })
+    :allocate(wish) => @allocate(wish.request())
     :free(pick) => if not @owners.is_empty() { @free(Int(pick) % @owners.size) }
     :mark(pick, bytes) => if not @owners.is_empty() { @mark(Int(pick) % @owners.size, bytes) }
     :use_freed(pick) => if not @freed.is_empty() {
       @expect_unknown(@freed[Int(pick) % @freed.size], bytes: 0)
+    }
+    :change_terms(picks) => if not @owners.is_empty() {
+      @change_terms(picks.map(((pick, wish)) => {
+        NewTerms { handle: @owners[Int(pick) % @owners.size].handle, request: wish.request() }
+      }))
     }
   }
 
@@ -208,15 +265,18 @@ test "the same calls give the same offsets and sizes, whatever the id" (
   }
 }
 
+fn any_request(edit rng: Rng, scale: Int) -> Request {
+  minimum = rng.between(1, scale)
+  step = rng.between(1, scale)
+  Request { minimum, preferred: minimum + rng.below(6 * step), step, value: rng.below(scale) }
+}
+
 test "a crowded heap keeps the rules through a long run" {
   scale = each(4, 40, 1000)
   var rng = random.new(scale), world = World.new(scale * 60, id: 1, scan_limit: each(0, 30, 1000))
   for _ in 0..1500 {
     if world.owners.is_empty() or rng.chance(0.5) {
-      minimum = rng.between(1, scale)
-      step = rng.between(1, scale)
-      preferred = minimum + rng.below(6 * step)
-      world.allocate(Request { minimum, preferred, step, value: rng.below(scale) })
+      world.allocate(any_request(edit rng, scale))
     } else if rng.chance(0.3) {
       at = rng.below(world.owners.size)
       world.mark(at, rng.between(0, world.owners[at].size + 1))
@@ -229,6 +289,41 @@ test "a crowded heap keeps the rules through a long run" {
 
   while not world.owners.is_empty() { world.free(rng.below(world.owners.size)) }
   world.allocate(Request.fixed(world.capacity))
+}
+
+// Now and then, one or more of its numbers are out of range.
+fn any_dubious_request(edit rng: Rng, scale: Int) -> Request {
+  var request = any_request(edit rng, scale)
+  if rng.chance(0.02) { request.minimum = 0 }
+  if rng.chance(0.02) { request.preferred = request.minimum - 1 }
+  if rng.chance(0.02) { request.step = 0 }
+  if rng.chance(0.02) { request.value = -1 }
+  request
+}
+
+test "a crowded heap keeps the rules while its blocks' terms keep changing" {
+  scale = each(4, 40, 1000)
+  var rng = random.new(scale), world = World.new(scale * 30, id: 1, scan_limit: each(0, 1000))
+  for _ in 0..2000 {
+    if world.owners.is_empty() or rng.chance(0.2) {
+      world.allocate(any_request(edit rng, scale))
+    } else if rng.chance(0.1) {
+      at = rng.below(world.owners.size)
+      world.mark(at, rng.between(0, world.owners[at].size))
+    } else if rng.chance(0.25) {
+      world.free(rng.below(world.owners.size))
+    } else {
+      handles = world.owners.map(owner => owner.handle) + world.freed.last_items(1)
+      entries = List.filled_by(rng.below(5), _ => NewTerms {
+        handle: handles[rng.below(handles.size)],
+        request: any_dubious_request(edit rng, scale),
+      })
+
+      world.change_terms(entries)
+    }
+
+    world.expect_rules()
+  }
 }
 
 test "a steady turnover of blocks needs no more bookkeeping" {

@@ -65,6 +65,15 @@ pub fn Block.mark_in_use(edit self, bytes: Size) {
   @floor = @terms.size_holding(bytes)
 }
 
+// Returns this block as it would be on other terms, at the largest size that they allow in its
+// room.
+pub fn Block.with_terms(self, terms: Terms) -> Block {
+  require @offset >= 0 and terms.minimum <= @span() and @in_use <= terms.size_within(@span())
+
+  size = terms.size_within(@span())
+  Block { ..self, terms, size, hole: @span() - size, floor: terms.size_holding(@in_use) }
+}
+
 // Takes over the room of the next block, which has been freed, and grows into it.
 pub fn Block.absorb(edit self, room: Size) {
   require @offset + @span() + room <= max_capacity

@@ -38,3 +38,12 @@ test "a mark keeps the whole step that it ends in" {
 test "nothing is lost if the hole is enough" {
   expect [0, 1, 4].map(need => sample(30).tail().loss(need)) == [0, 0, 0]
 }
+
+test "on new terms, a block takes the most that fits and keeps the step that its mark ends in" {
+  (preferred, size, reach) = each((99, 29, 13), (24, 23, 13), (17, 17, 13))
+  var block = sample(30)
+  block.mark_in_use(12)
+  revised = block.with_terms(Terms.of(Request { minimum: 5, preferred, step: 6, value: 1 }))
+  expect (revised.offset, revised.in_use, revised.span()) == (100, 12, 30)
+  expect (revised.size, revised.reach()) == (size, reach)
+}

@@ -159,3 +159,11 @@ pub fn Ring.mark_in_use(edit self, at: Size, bytes: Size) {
 
   @slots[at].block.mark_in_use(bytes)
 }
+
+// Puts another block in exactly the room that a slot's block has, for the same owner.
+pub fn Ring.replace_block(edit self, at: Size, block: Block) {
+  proved require @is_owned(at)
+  proved require block.offset == @slots[at].block.offset and block.span() == @slots[at].block.span()
+
+  @slots[at].block = block
+}

@@ -1,6 +1,8 @@
 // Reading and changing the terms of live blocks.
 
-import elastic { ElasticHeap, Request }
+import elastic {
+  BadEntry, ElasticHeap, EntryFault, Extent, Handle, NewTerms, NoRoom, Request, Resize,
+}
 
 fn terms(minimum: Int, preferred: Int, step: Int, value: Int) -> Request {
   Request { minimum, preferred, step, value }
@@ -14,4 +16,139 @@ test "a block's terms read back rounded down, until it's freed" {
   expect other.request_of(handle) is none
   _ = heap.free(handle)
   expect heap.request_of(handle) is none
+}
+
+fn give(handle: Handle, request: Request) -> NewTerms { NewTerms { handle, request } }
+
+fn resize(handle: Handle, old_size: Size, new_size: Size) -> Resize {
+  Resize { handle, old_size, new_size }
+}
+
+// A heap of 1,000, where A has 600 bytes and has marked 250, B has 300, and the last 100 are free.
+fn two_blocks(id: Int = 1) -> (ElasticHeap, Handle, Handle) {
+  var heap = ElasticHeap.new(1000, id)
+  a = heap.allocate(terms(100, 600, 100, 1)).handle
+  b = heap.allocate(terms(200, 300, 100, 10)).handle
+  heap.mark_in_use(a, 250)
+  (heap, a, b)
+}
+
+fn expect_untouched(edit heap: ElasticHeap, a: Handle, b: Handle) {
+  expect heap.get(a) == Extent { offset: 0, size: 600, in_use: 250 }
+  expect heap.get(b) == Extent { offset: 600, size: 300, in_use: 0 }
+  expect heap.request_of(a) == terms(100, 600, 100, 1)
+  expect heap.request_of(b) == terms(200, 300, 100, 10)
+  placed = heap.allocate(Request.fixed(200))
+  expect placed.offset == 400 and placed.changes == [resize(a, 600, 400)]
+}
+
+test "an empty list changes nothing" {
+  var (heap, a, b) = two_blocks()
+  expect heap.change_terms([]) == []
+  expect_untouched(edit heap, a, b)
+}
+
+test "blocks grow and shrink in the list's order, and what they give up is free at once" {
+  var (heap, a, b) = two_blocks()
+  changes = heap.change_terms([give(b, terms(200, 900, 50, 10)), give(a, terms(100, 350, 100, 1))])
+  expect changes == [resize(b, 300, 400), resize(a, 600, 300)]
+  expect heap.request_of(a) == terms(100, 300, 100, 1)
+  placed = heap.allocate(Request.fixed(300))
+  expect placed.offset == 300 and placed.changes == []
+}
+
+test "new terms can't cost a marked byte" {
+  var (heap, a, _) = two_blocks()
+  expect heap.change_terms([give(a, terms(100, 200, 100, 1))]) fails BadEntry {
+    position: 0,
+    reason: :size_under_mark(size: 200, mark: 250),
+  }
+
+  off_step = [give(a, terms(50, 1000, 100, 1))]
+  heap.mark_in_use(a, 551)
+  expect heap.change_terms(off_step) fails BadEntry {
+    position: 0,
+    reason: :size_under_mark(size: 550, mark: 551),
+  }
+
+  heap.mark_in_use(a, 550)
+  expect heap.change_terms(off_step) == [resize(a, 600, 550)]
+}
+
+test "a new minimum has to fit in the block's room" {
+  var (heap, a, b) = two_blocks()
+  expect heap.change_terms([give(a, Request.fixed(601))]) fails BadEntry {
+    position: 0,
+    reason: :minimum_over_room(600),
+  }
+
+  expect heap.change_terms([give(b, Request.fixed(401))]) fails BadEntry {
+    position: 0,
+    reason: :minimum_over_room(400),
+  }
+
+  expect heap.change_terms([give(b, Request.fixed(400))]) == [resize(b, 300, 400)]
+}
+
+test "a higher value or minimum sends the next trim elsewhere" {
+  var (heap, a, b) = two_blocks()
+  request = each(terms(100, 600, 100, 50), terms(500, 600, 100, 1))
+  expect heap.change_terms([give(a, request)]) == []
+  placed = heap.allocate(Request.fixed(200))
+  expect placed.offset == 800 and placed.changes == [resize(b, 300, 200)]
+}
+
+test "one bad entry refuses the whole list" {
+  var (heap, a, b) = two_blocks()
+  (_, _, foreign) = two_blocks(id: 2)
+  first = give(a, terms(100, 300, 100, 1))
+  (second, expected) = each(
+    (give(b, Request.fixed(401)), EntryFault.minimum_over_room(400)),
+    (first, EntryFault.repeated),
+    (give(a, terms(100, 300, 0, 1)), EntryFault.repeated),
+    (give(foreign, terms(200, 300, 0, 10)), EntryFault.unknown_block),
+    (give(b, terms(401, 401, 0, 10)), EntryFault.bad_request(:step_below_one)),
+  )
+
+  expect heap.change_terms([first, second, first]) fails BadEntry { position: 1, reason }
+    and reason == expected
+  expect_untouched(edit heap, a, b)
+}
+
+test "a freed handle isn't a repeat of the block that has taken its place" {
+  var (heap, _, freed) = two_blocks()
+  _ = heap.free(freed)
+  fresh = heap.allocate(Request.fixed(10)).handle
+  expect heap.change_terms(
+    [fresh, freed].map(handle => give(handle, Request.fixed(20)))
+  ) fails BadEntry { position: 1, reason: :unknown_block }
+}
+
+test "a list can have 100,000 blocks" {
+  count = 100_000
+  var heap = ElasticHeap.new(1_600_000, id: 1)
+  handles = List.filled_by(count, _ => heap.allocate(terms(8, 16, 8, 1)).handle)
+  entries = handles.map(handle => give(handle, Request.fixed(8)))
+  expect heap.change_terms(entries + [entries[0]]) fails BadEntry {
+    position: 100_000,
+    reason: :repeated,
+  }
+
+  expect handles.all(handle => heap.get(handle)?.size == 16)
+
+  expect heap.change_terms(entries) == handles.map(handle => resize(handle, 16, 8))
+  expect heap.allocate(Request.fixed(9)) fails NoRoom { minimum: 9 }
+  expect heap.allocate(Request.fixed(8)).changes == []
+}
+
+test "a bad entry says where it is and what was wrong" {
+  (reason, message) = each(
+    (EntryFault.unknown_block, "the handle doesn't name a block in this heap"),
+    (EntryFault.repeated, "an earlier entry has the same handle"),
+    (EntryFault.bad_request(:negative_value), "a step's value can't be negative"),
+    (EntryFault.minimum_over_room(400), "the minimum is more than the block's room of 400 bytes"),
+    (EntryFault.size_under_mark(200, 250), "a size of 200 can't hold the 250 bytes in use"),
+  )
+
+  expect "{BadEntry { position: 3, reason }}" == "entry 3: {message}"
 }
