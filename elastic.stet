@@ -37,6 +37,12 @@ pub data Allocation { handle: Handle, offset: Size, size: Size, changes: List<Re
 // A live block, and a whole new request for it.
 pub data NewTerms { handle: Handle, request: Request }
 
+pub data Placement { handle: Handle, offset: Size, size: Size }
+
+// What a change of terms did. There's one change for each block whose size isn't what it was: the
+// listed blocks in the list's order, and then any other that was trimmed for the newcomer.
+pub data Outcome { newcomer: Placement?, changes: List<Resize> }
+
 pub data NoRoom { minimum: Int }
 pub data UnknownBlock {}
 pub data OutsideBlock { bytes: Int, size: Size }
@@ -272,12 +278,33 @@ pub fn ElasticHeap.mark_in_use(edit self, handle: Handle, bytes: Int)
 }
 
 // Gives each listed block its new terms, and the largest size that they allow in its room. Nobody
-// is trimmed for that. If any entry is bad, no block changes.
-pub fn ElasticHeap.change_terms(edit self, entries: [NewTerms]) -> List<Resize> fails BadEntry {
+// is trimmed for that. Then it allocates the newcomer, if there is one. It does all of that or none
+// of it: BadEntry is about the list, and the other failures are about the newcomer.
+pub fn ElasticHeap.change_terms(
+  edit self,
+  entries: [NewTerms],
+  newcomer: Request? = none,
+) -> Outcome fails BadEntry | BadRequest | NoRoom {
   drafts = @drafts_for(entries)
+  if newcomer is some(wanted) { _ = Terms.of(wanted) }
+
   originals = drafts.map(draft => Draft { ..draft, block: @ring.slots[draft.slot].block })
   install(edit @ring, edit @holes, edit @trims, drafts)
-  originals.flat_map(original => @changes_since(original.slot, original.block.size))
+  wanted = newcomer else return Outcome { newcomer: none, changes: @changes_from(originals) }
+
+  // Only the indexes can say quickly whether there's room, and they need the new terms for that.
+  placed = @allocate(wanted) catch refusal {
+    install(edit @ring, edit @holes, edit @trims, originals)
+    fail refusal
+  }
+
+  var changes = @changes_from(originals)
+  if placed.changes is [trim] and entries.all(entry => entry.handle != trim.handle) {
+    changes.push(trim)
+  }
+
+  Allocation { handle, offset, size, .. } = placed
+  Outcome { newcomer: Placement { handle, offset, size }, changes }
 }
 
 // Returns where a block is now, or none if it has been freed or is another heap's.
@@ -370,6 +397,10 @@ fn install(edit ring: Ring, edit holes: Holes, edit trims: Trims, drafts: [Draft
     ring.replace_block(draft.slot, draft.block)
     reindex(edit holes, edit trims, draft.slot, draft.block.hole)
   }
+}
+
+fn ElasticHeap.changes_from(self, originals: [Draft]) -> List<Resize> {
+  originals.flat_map(original => @changes_since(original.slot, original.block.size))
 }
 
 fn ElasticHeap.changes_since(self, slot: Size, old_size: Size) -> List<Resize> {

@@ -66,22 +66,26 @@ fn World.least_loss(self, need: Int) -> Int? {
   losses.min()
 }
 
-fn World.allocate(edit self, request: Request) {
-  has_hole = @holes().any(hole => hole >= request.minimum)
-  least_loss = @least_loss(request.minimum)
-  if not has_hole and least_loss is none {
-    expect @heap.allocate(request) fails NoRoom { .. }
-    return
-  }
+fn World.has_room_for(self, need: Int) -> Bool {
+  @holes().any(hole => hole >= need) or @least_loss(need) is not none
+}
 
-  placed = @heap.allocate(request)
-  if has_hole {
+fn World.allocate(edit self, request: Request) {
+  if @has_room_for(request.minimum) {
+    @admit(request, @heap.allocate(request))
+  } else {
+    expect @heap.allocate(request) fails NoRoom { .. }
+  }
+}
+
+fn World.admit(edit self, request: Request, placed: Allocation) {
+  if @holes().any(hole => hole >= request.minimum) {
     expect placed.changes == []
   } else {
     expect placed.changes is [change]
       and @trim_of(@position_of(change.handle), request.minimum) is some((size, loss))
       and change.new_size == size
-      and loss == least_loss
+      and loss == @least_loss(request.minimum)
   }
 
   @apply(placed.changes)
@@ -116,41 +120,77 @@ fn World.mark(edit self, at: Int, bytes: Int) {
 
 fn World.room_of(self, at: Int) -> Int { @start_of(at + 1) - @owners[at].offset }
 
+fn flaw_in(request: Request) -> BadRequest? {
+  if request.minimum < 1 { return :minimum_below_one }
+  if request.preferred < request.minimum { return :preferred_below_minimum }
+  if request.step < 1 { return :step_below_one }
+  if request.value < 0 { :negative_value } else { none }
+}
+
 fn World.fault_in(self, entry: NewTerms, earlier: [NewTerms]) -> EntryFault? {
   NewTerms { handle, request } = entry
   at = @owners.find_where(owner => owner.handle == handle) else return :unknown_block
   if earlier.any(other => other.handle == handle) { return :repeated }
-  if request.minimum < 1 { return :bad_request(:minimum_below_one) }
-  if request.preferred < request.minimum { return :bad_request(:preferred_below_minimum) }
-  if request.step < 1 { return :bad_request(:step_below_one) }
-  if request.value < 0 { return :bad_request(:negative_value) }
+  if flaw_in(request) is some(flaw) { return :bad_request(flaw) }
   if request.minimum > @room_of(at) { return :minimum_over_room(@room_of(at)) }
   (size, mark) = (size_in(request, @room_of(at)), @owners[at].in_use)
   if size < mark { :size_under_mark(size, mark) } else { none }
 }
 
-fn World.change_terms(edit self, entries: [NewTerms]) {
+fn World.change_terms(edit self, entries: [NewTerms], newcomer: Request? = none) {
   for position, entry in entries {
     if @fault_in(entry, entries[..position]) is some(reason) {
-      expect @heap.change_terms(entries) fails BadEntry { position: reported, reason: given }
-        and (reported, given) == (position, reason)
+      expect @heap.change_terms(entries, newcomer) fails BadEntry { position: at, reason: given }
+        and (at, given) == (position, reason)
       return
     }
   }
 
-  var expected = List<Resize>()
-  for entry in entries {
-    at = @position_of(entry.handle)
-    (old_size, new_size) = (@owners[at].size, size_in(entry.request, @room_of(at)))
-    if new_size != old_size {
-      expected.push(Resize { handle: entry.handle, old_size, new_size })
-    }
-
-    @owners[at].request = entry.request
+  if newcomer is some(request) and flaw_in(request) is some(flaw) {
+    expect @heap.change_terms(entries, request) fails BadRequest(given) and given == flaw
+    return
   }
 
-  expect @heap.change_terms(entries) == expected
-  @apply(expected)
+  before = copy @owners
+  for entry in entries {
+    at = @position_of(entry.handle)
+    @owners[at].request = entry.request
+    @owners[at].size = size_in(entry.request, @room_of(at))
+  }
+
+  if newcomer is some(request) and not @has_room_for(request.minimum) {
+    expect @heap.change_terms(entries, request) fails NoRoom { .. }
+    @owners = before
+    return
+  }
+
+  outcome = @heap.change_terms(entries, newcomer)
+  expect (outcome.newcomer is none) == (newcomer is none)
+  if newcomer is some(request) and outcome.newcomer is some(Placement { handle, offset, size }) {
+    // A trim may cancel out in the changes, but the newcomer starts where the trimmed block ends.
+    trims = @owners
+      .filter(owner => owner.offset < offset < owner.offset + owner.size)
+      .map(owner => {
+        Resize { handle: owner.handle, old_size: owner.size, new_size: offset - owner.offset }
+      })
+
+    @admit(request, Allocation { handle, offset, size, changes: trims })
+  }
+
+  expect outcome.changes == @changes_since(before, listed: entries.map(entry => entry.handle))
+}
+
+fn World.changes_since(self, before: [Owner], listed: [Handle]) -> List<Resize> {
+  changes = before.filter_map(was => {
+    new_size = @owners[@position_of(was.handle)].size
+    if new_size == was.size {
+      none
+    } else {
+      Resize { handle: was.handle, old_size: was.size, new_size }
+    }
+  })
+
+  changes.sorted_by(change => listed.find(change.handle) else listed.size)
 }
 
 // Every handle that the heap has given out, whether or not it's been freed.
@@ -200,7 +240,7 @@ type Step =
   | free(u8)
   | mark(u8, u8)
   | use_freed(u8)
-  | change_terms(List<(u8, Wish)>)
+  | change_terms(List<(u8, Wish)>, Wish?)
 
 fn World.take_step(edit self, step: Step) {
   match step {
@@ -210,10 +250,12 @@ fn World.take_step(edit self, step: Step) {
     :use_freed(pick) => if not @freed.is_empty() {
       @expect_unknown(@freed[Int(pick) % @freed.size], bytes: 0)
     }
-    :change_terms(picks) => if not @owners.is_empty() {
-      @change_terms(picks.map(((pick, wish)) => {
+    :change_terms(picks, newcomer) => if not @owners.is_empty() {
+      entries = picks.map(((pick, wish)) => {
         NewTerms { handle: @owners[Int(pick) % @owners.size].handle, request: wish.request() }
-      }))
+      })
+
+      @change_terms(entries, newcomer.map(wish => wish.request()))
     }
   }
 
@@ -319,7 +361,10 @@ test "a crowded heap keeps the rules while its blocks' terms keep changing" {
         request: any_dubious_request(edit rng, scale),
       })
 
-      world.change_terms(entries)
+      world.change_terms(
+        entries,
+        if rng.chance(0.4) { any_dubious_request(edit rng, 2 * scale) } else { none },
+      )
     }
 
     world.expect_rules()

@@ -1,7 +1,7 @@
 // Reading and changing the terms of live blocks.
 
 import elastic {
-  BadEntry, ElasticHeap, EntryFault, Extent, Handle, NewTerms, NoRoom, Request, Resize,
+  BadEntry, ElasticHeap, EntryFault, Extent, Handle, NewTerms, NoRoom, Outcome, Request, Resize,
 }
 
 fn terms(minimum: Int, preferred: Int, step: Int, value: Int) -> Request {
@@ -44,14 +44,14 @@ fn expect_untouched(edit heap: ElasticHeap, a: Handle, b: Handle) {
 
 test "an empty list changes nothing" {
   var (heap, a, b) = two_blocks()
-  expect heap.change_terms([]) == []
+  expect heap.change_terms([]) == Outcome { newcomer: none, changes: [] }
   expect_untouched(edit heap, a, b)
 }
 
 test "blocks grow and shrink in the list's order, and what they give up is free at once" {
   var (heap, a, b) = two_blocks()
-  changes = heap.change_terms([give(b, terms(200, 900, 50, 10)), give(a, terms(100, 350, 100, 1))])
-  expect changes == [resize(b, 300, 400), resize(a, 600, 300)]
+  outcome = heap.change_terms([give(b, terms(200, 900, 50, 10)), give(a, terms(100, 350, 100, 1))])
+  expect outcome.changes == [resize(b, 300, 400), resize(a, 600, 300)]
   expect heap.request_of(a) == terms(100, 300, 100, 1)
   placed = heap.allocate(Request.fixed(300))
   expect placed.offset == 300 and placed.changes == []
@@ -72,7 +72,7 @@ test "new terms can't cost a marked byte" {
   }
 
   heap.mark_in_use(a, 550)
-  expect heap.change_terms(off_step) == [resize(a, 600, 550)]
+  expect heap.change_terms(off_step).changes == [resize(a, 600, 550)]
 }
 
 test "a new minimum has to fit in the block's room" {
@@ -87,13 +87,13 @@ test "a new minimum has to fit in the block's room" {
     reason: :minimum_over_room(400),
   }
 
-  expect heap.change_terms([give(b, Request.fixed(400))]) == [resize(b, 300, 400)]
+  expect heap.change_terms([give(b, Request.fixed(400))]).changes == [resize(b, 300, 400)]
 }
 
 test "a higher value or minimum sends the next trim elsewhere" {
   var (heap, a, b) = two_blocks()
   request = each(terms(100, 600, 100, 50), terms(500, 600, 100, 1))
-  expect heap.change_terms([give(a, request)]) == []
+  expect heap.change_terms([give(a, request)]).changes == []
   placed = heap.allocate(Request.fixed(200))
   expect placed.offset == 800 and placed.changes == [resize(b, 300, 200)]
 }
@@ -124,6 +124,77 @@ test "a freed handle isn't a repeat of the block that has taken its place" {
   ) fails BadEntry { position: 1, reason: :unknown_block }
 }
 
+test "thumbnails make way for the read-ahead, and grow back when it's gone" {
+  var heap = ElasticHeap.new(1000, id: 1)
+  thumbnails = heap.allocate(terms(100, 700, 100, 1)).handle
+  heap.mark_in_use(thumbnails, 150)
+
+  outcome = heap.change_terms([give(thumbnails, terms(100, 200, 100, 1))], terms(200, 800, 100, 10))
+  read_ahead = outcome.newcomer else panic("a newcomer was asked for")
+  expect (read_ahead.offset, read_ahead.size) == (200, 800)
+  expect outcome.changes == [resize(thumbnails, 700, 200)]
+  expect heap.get(thumbnails) == Extent { offset: 0, size: 200, in_use: 150 }
+
+  expect heap.change_terms([give(thumbnails, terms(100, 700, 100, 1))]).changes == []
+  expect heap.free(read_ahead.handle) == [resize(thumbnails, 200, 700)]
+  expect heap.request_of(read_ahead.handle) is none
+}
+
+test "a bad entry is reported before a bad newcomer" {
+  var (heap, a, b) = two_blocks()
+  entries = [give(a, terms(100, 300, 100, 1)), give(b, terms(200, 300, 0, 10))]
+  expect heap.change_terms(entries, Request.fixed(0)) fails BadEntry {
+    position: 1,
+    reason: :bad_request(:step_below_one),
+  }
+
+  expect_untouched(edit heap, a, b)
+}
+
+test "a bad newcomer refuses the whole list" {
+  var (heap, a, b) = two_blocks()
+  expect heap.change_terms(
+    [give(a, terms(100, 300, 100, 1))],
+    Request.fixed(0),
+  ) fails :minimum_below_one
+  expect_untouched(edit heap, a, b)
+}
+
+test "a newcomer that has no room refuses the whole list" {
+  var (heap, a, b) = two_blocks()
+  expect heap.change_terms([give(a, terms(100, 300, 100, 1))], Request.fixed(301)) fails NoRoom {
+    minimum: 301,
+  }
+
+  expect_untouched(edit heap, a, b)
+}
+
+test "a block that grows and is then trimmed is told only of the difference" {
+  var (heap, _, b) = two_blocks()
+  (need, offset) = each((100, 900), (200, 800))
+  outcome = heap.change_terms([give(b, terms(100, 400, 100, 0))], Request.fixed(need))
+  expect outcome.newcomer?.offset == offset
+  if need == 100 {
+    expect outcome.changes == []
+  } else {
+    expect outcome.changes == [resize(b, 300, 200)]
+  }
+}
+
+test "a trim of a block that isn't listed is reported last" {
+  var (heap, a, b) = two_blocks()
+  outcome = heap.change_terms([give(b, terms(200, 400, 100, 10))], Request.fixed(100))
+  expect outcome.newcomer?.offset == 500
+  expect outcome.changes == [resize(b, 300, 400), resize(a, 600, 500)]
+}
+
+test "a listed block that only the newcomer resizes keeps its place in the changes" {
+  var (heap, a, b) = two_blocks()
+  entries = [give(a, terms(100, 600, 100, 2)), give(b, Request.fixed(400))]
+  outcome = heap.change_terms(entries, Request.fixed(100))
+  expect outcome.changes == [resize(a, 600, 500), resize(b, 300, 400)]
+}
+
 test "a list can have 100,000 blocks" {
   count = 100_000
   var heap = ElasticHeap.new(1_600_000, id: 1)
@@ -136,7 +207,7 @@ test "a list can have 100,000 blocks" {
 
   expect handles.all(handle => heap.get(handle)?.size == 16)
 
-  expect heap.change_terms(entries) == handles.map(handle => resize(handle, 16, 8))
+  expect heap.change_terms(entries).changes == handles.map(handle => resize(handle, 16, 8))
   expect heap.allocate(Request.fixed(9)) fails NoRoom { minimum: 9 }
   expect heap.allocate(Request.fixed(8)).changes == []
 }
