@@ -2,7 +2,7 @@
 //
 // A round frees a random block, allocates another and marks some of it.
 
-import elastic { ElasticHeap, Handle, Request }
+import elastic { ElasticHeap, Handle, NewTerms, Request }
 import random { Rng }
 
 const rounds = 200_000
@@ -76,6 +76,24 @@ fn measure_worst_case(blocks: Size) -> Text {
   "{(Clock.monotonic() - start).micros() * 1000 / trims} ns to trim and grow back"
 }
 
+// Each block is listed once, in a random order, and gives up half of its bytes.
+fn measure_new_terms(blocks: Size, list_size: Size) -> Text {
+  var heap = ElasticHeap.new(blocks * 16, id: 1), rng = random.new(1)
+  handles = List.filled_by(blocks, _ => heap.allocate(Request.fixed(16)).handle)
+  var entries = handles.map(handle => NewTerms { handle, request: Request.fixed(8) })
+  rng.shuffle(edit entries)
+
+  // A small heap needs many passes to be timed, and each undoes the last.
+  passes = rounds.ceil_div(blocks)
+  start = Clock.monotonic()
+  for _ in 0..passes {
+    for list in entries.chunks(list_size) { _ = heap.change_terms(list) }
+    for edit entry in entries { entry.request = Request.fixed(24 - entry.request.minimum) }
+  }
+
+  "{(Clock.monotonic() - start).micros() * 1000 / (passes * blocks)} ns an entry"
+}
+
 fn main() -> u8 {
   for argument in Env.args() {
     if argument.to_int() is some(blocks) and blocks >= 1 {
@@ -86,6 +104,9 @@ fn main() -> u8 {
       }
 
       Console.print("{blocks} blocks, worst case: {measure_worst_case(blocks)}")
+      for size in [1, blocks] {
+        Console.print("{blocks} blocks, new terms for {size}: {measure_new_terms(blocks, size)}")
+      }
     } else {
       Log.line("each argument must be a number of blocks")
       return 2

@@ -1,6 +1,6 @@
 // The heap's own records have to stay in proportion to its blocks, whatever it has been through.
 
-import elastic { ElasticHeap, NoRoom, Request }
+import elastic { ElasticHeap, Handle, NewTerms, NoRoom, Request }
 import random { Rng }
 import runtime
 import tasks
@@ -61,6 +61,30 @@ test "a heap's records depend on how many blocks it has had at once, and on noth
     var heap = ElasticHeap.new(Size.largest(), id: 1), rng = random.new(seed)
     for _ in 0..120 {
       send_wave(edit heap, edit rng, count)
+      expect memory_used() <= allowance(count)
+    }
+  })
+}
+
+// Every block moves to another part of both indexes, first in a call that's refused.
+fn change_all_terms(edit heap: ElasticHeap, edit rng: Rng, handles: [Handle], room: Size) {
+  preferred = room - any_magnitude(edit rng)
+  step = any_magnitude(edit rng)
+  request = Request { minimum: preferred - any_magnitude(edit rng), preferred, step, value: 1 }
+  entries = handles.map(handle => NewTerms { handle, request })
+  expect heap.change_terms(entries, Request.fixed(room)) fails NoRoom { .. }
+  _ = heap.change_terms(entries)
+  ask_for_too_much(edit heap)
+}
+
+test "changes of terms don't make the heap's records grow" (seed: u64) {
+  count = each(300, 1100)
+  tasks.isolated(limits: limits, () => {
+    room = 1 << 40
+    var heap = ElasticHeap.new(count * room, id: 1), rng = random.new(seed)
+    handles = List.filled_by(count, _ => heap.allocate(Request.fixed(room)).handle)
+    for _ in 0..60 {
+      change_all_terms(edit heap, edit rng, handles, room)
       expect memory_used() <= allowance(count)
     }
   })

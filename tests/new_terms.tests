@@ -3,6 +3,7 @@
 import elastic {
   BadEntry, ElasticHeap, EntryFault, Extent, Handle, NewTerms, NoRoom, Outcome, Request, Resize,
 }
+import random
 
 fn terms(minimum: Int, preferred: Int, step: Int, value: Int) -> Request {
   Request { minimum, preferred, step, value }
@@ -210,6 +211,48 @@ test "a list can have 100,000 blocks" {
   expect heap.change_terms(entries).changes == handles.map(handle => resize(handle, 16, 8))
   expect heap.allocate(Request.fixed(9)) fails NoRoom { minimum: 9 }
   expect heap.allocate(Request.fixed(8)).changes == []
+}
+
+// If each call looked at every block, this would be far over a test's limits.
+test "a short list is quick in a large heap" {
+  count = 100_000
+  var heap = ElasticHeap.new(count * 16, id: 1)
+  handles = List.filled_by(count, _ => heap.allocate(terms(8, 16, 8, 1)).handle)
+  for handle in handles {
+    expect heap.change_terms([give(handle, Request.fixed(8))]).changes == [resize(handle, 16, 8)]
+  }
+}
+
+test "new terms of any size overflow nothing" (capacity: Size, requests: List<Request>) {
+  var heap = ElasticHeap.new(capacity, id: 1)
+  placed = heap.allocate(terms(1, Int.max_value(), 1, 1)) catch NoRoom(_) { return }
+  for at, request in requests {
+    _ = heap.change_terms([give(placed.handle, request)], requests.get(at + 1)) catch _ { continue }
+    expect heap.get(placed.handle) is some(block)
+      and request.minimum <= block.size <= request.preferred
+  }
+}
+
+test "offsets stay aligned to whatever divides every minimum and step, old and new" {
+  var heap = ElasticHeap.new(10_007, id: 1), rng = random.new(1)
+  var handles: List<Handle> = [heap.allocate(terms(64, 10_000, 64, 1)).handle]
+  for _ in 0..500 {
+    [request, newcomer] = List.filled_by(2, _ => {
+      terms(64 * rng.between(1, 5), rng.between(320, 2000), 64 * rng.between(1, 5), 1)
+    }) else never
+
+    outcome = heap.change_terms(
+      [give(handles[rng.below(handles.size)], request)],
+      newcomer,
+    ) catch _ {
+      _ = heap.free(handles.swap_remove(rng.below(handles.size)))
+      continue
+    }
+
+    placed = outcome.newcomer else panic("a newcomer was asked for")
+    expect placed.offset % 64 == 0
+    handles.push(placed.handle)
+  }
 }
 
 test "a bad entry says where it is and what was wrong" {
