@@ -7,7 +7,7 @@ pub module
 
 must only panic explicitly
 
-part proofs/elastic
+part proofs/elastic, proofs/new_terms
 
 import ./internal/block { Block, shrinking_costs_no_less, trim_loses_its_cost }
 import ./internal/holes { Holes }
@@ -285,11 +285,65 @@ pub fn ElasticHeap.change_terms(
   entries: [NewTerms],
   newcomer: Request? = none,
 ) -> Outcome fails BadEntry | BadRequest | NoRoom {
+  claim terminates
+  claim never panics except [out_of_serials, "deep recursion"]
+
+  // A refusal leaves every block's size, mark and terms as they were, and adds no block.
+  claim if fails { identical(@ring, old @ring) }
+
+  // A bad entry refuses the call, and the first one is named. Otherwise only a newcomer can.
+  claim (fails BadEntry) == not (old self).accepts_first(entries, entries.size)
+  claim if fails BadEntry(bad) {
+    identical(self, old self)
+      and (old self).accepts_first(entries, bad.position)
+      and not (old self).accepts_first(entries, bad.position + 1)
+  }
+
+  claim if newcomer is none { succeeds or fails BadEntry }
+
+  // A listed block has its new terms. It's as large as they allow, unless a newcomer trimmed it.
+  claim if succeeds {
+    every entry in entries {
+      @request_of(entry.handle) is some(request)
+        and request.is_rounded_from(entry.request)
+        and @get(entry.handle) is some(block)
+        and (newcomer is not none
+          or block.size == entry.request.largest_in((old self).room_of(entry.handle)))
+    }
+  }
+
+  // Any other block keeps its terms, and only a newcomer can trim it.
+  claim if succeeds {
+    every other: Handle {
+      if (old self).get(other) is some(was) and not is_listed(entries, other) {
+        @request_of(other) == (old self).request_of(other)
+          and @get(other) is some(now)
+          and (now.size == was.size or (now.size < was.size and newcomer is not none))
+      }
+    }
+  }
+
+  // Every block keeps its handle, offset and mark, and no block is added but the newcomer.
+  claim if succeeds { @has_same_blocks(old self, result.newcomer?.handle) }
+  claim if succeeds { @is_told_once(old self, result.changes) }
+
+  // The newcomer's handle is a new one, and names the block that was asked for and returned.
+  claim if succeeds { (result.newcomer is none) == (newcomer is none) }
+  claim if succeeds and result.newcomer is some(placed) and newcomer is some(wanted) {
+    not (old self).has(placed.handle)
+      and not (old self).has_expired(placed.handle)
+      and @get(placed.handle) == Extent { offset: placed.offset, size: placed.size, in_use: 0 }
+      and @request_of(placed.handle) is some(request)
+      and request.is_rounded_from(wanted)
+  }
+
   drafts = @drafts_for(entries)
   if newcomer is some(wanted) { _ = Terms.of(wanted) }
 
-  originals = drafts.map(draft => Draft { ..draft, block: @ring.slots[draft.slot].block })
+  originals = originals_of(@ring, drafts)
   install(edit @ring, edit @holes, edit @trims, drafts)
+  spec revised = self
+  proof drafts_take_effect(revised, old self, entries, drafts)
   wanted = newcomer else return Outcome { newcomer: none, changes: @changes_from(originals) }
 
   // Only the indexes can say quickly whether there's room, and they need the new terms for that.
@@ -299,6 +353,7 @@ pub fn ElasticHeap.change_terms(
   }
 
   var changes = @changes_from(originals)
+  proof listed_blocks_are_told(self, old self, entries, originals, changes)
   if placed.changes is [trim] and entries.all(entry => entry.handle != trim.handle) {
     changes.push(trim)
   }
@@ -366,8 +421,28 @@ fn ElasticHeap.hole_for(self, terms: Terms) -> Size? {
 // Checks the entries in order, and returns the block that each would make. No block moves, so one
 // entry can't change the room that another has.
 fn ElasticHeap.drafts_for(self, entries: [NewTerms]) -> List<Draft> fails BadEntry {
+  claim succeeds == @accepts_first(entries, entries.size)
+  claim if fails BadEntry(bad) {
+    @accepts_first(entries, bad.position) and not @accepts_first(entries, bad.position + 1)
+  }
+
+  claim if succeeds {
+    result.size == entries.size and every at, draft in result { @is_draft_of(draft, entries[at]) }
+  }
+
+  claim if succeeds { can_install(@ring, result) }
+
   var drafts = List<Draft>(), listed = Set<Size>()
   for position, entry in entries {
+    invariant @accepts_first(entries, position)
+    invariant drafts.size == position
+      and every at, draft in drafts { @is_draft_of(draft, entries[at]) }
+    invariant every slot: Size {
+      listed.has(slot) == any draft in drafts { draft.slot == slot }
+    }
+
+    invariant can_install(@ring, drafts)
+
     slot = entry.handle.slot
     if not @has(entry.handle) { fail BadEntry { position, reason: :unknown_block } }
     if not listed.add(slot) { fail BadEntry { position, reason: :repeated } }
@@ -383,6 +458,11 @@ fn ElasticHeap.drafts_for(self, entries: [NewTerms]) -> List<Draft> fails BadEnt
 
 fn revise(block: Block, request: Request) -> Block fails EntryFault {
   require block.offset >= 0
+  claim succeeds
+    == (request.is_valid()
+      and request.minimum <= block.span()
+      and request.largest_in(block.span()) >= block.in_use)
+  claim if succeeds { is_revised(result, block, request) }
 
   terms = Terms.of(request) catch problem { fail EntryFault.bad_request(problem) }
   room = block.span()
@@ -392,15 +472,46 @@ fn revise(block: Block, request: Request) -> Block fails EntryFault {
   block.with_terms(terms)
 }
 
-fn install(edit ring: Ring, edit holes: Holes, edit trims: Trims, drafts: [Draft]) {
+// Returns the blocks that these drafts would replace.
+fn originals_of(ring: Ring, drafts: [Draft]) -> List<Draft> {
+  proved require every draft in drafts { draft.slot < ring.slots.size }
+  claim result.size == drafts.size and every at, original in result {
+    original.slot == drafts[at].slot and original.block == ring.slots[original.slot].block
+  }
+
+  var originals = List<Draft>()
   for draft in drafts {
+    originals.push(Draft { ..draft, block: ring.slots[draft.slot].block })
+  }
+
+  originals
+}
+
+fn install(edit ring: Ring, edit holes: Holes, edit trims: Trims, drafts: [Draft]) {
+  proved require can_install(ring, drafts) and is_indexed(ring, holes, trims)
+  claim is_installed(ring, old ring, drafts, drafts.size) and is_indexed(ring, holes, trims)
+
+  for done, draft in drafts {
+    invariant is_installed(ring, old ring, drafts, done) and is_indexed(ring, holes, trims)
+
     ring.replace_block(draft.slot, draft.block)
     reindex(edit holes, edit trims, draft.slot, draft.block.hole)
   }
 }
 
 fn ElasticHeap.changes_from(self, originals: [Draft]) -> List<Resize> {
-  originals.flat_map(original => @changes_since(original.slot, original.block.size))
+  proved require every original in originals { @ring.is_owned(original.slot) }
+  proved require are_distinct(originals)
+  claim @lists_changes(result, originals, originals.size)
+
+  var changes = List<Resize>()
+  for done, original in originals {
+    invariant @lists_changes(changes, originals, done)
+
+    changes.append(@changes_since(original.slot, original.block.size))
+  }
+
+  changes
 }
 
 fn ElasticHeap.changes_since(self, slot: Size, old_size: Size) -> List<Resize> {
@@ -428,6 +539,20 @@ pub proof fn blocks_grow_when_they_can(heap: ElasticHeap, handle: Handle) {
   if heap.has(handle) {
     slot = heap.ring.slots[handle.slot]
     block_is_in_the_way(heap, slot.next, slot.block.end(), slot.block.terms.step)
+  }
+}
+
+// A block's room takes in every free byte right behind it, and no other.
+pub proof fn room_ends_with_the_free_bytes(heap: ElasticHeap, handle: Handle) {
+  claim if heap.get(handle) is some(block) {
+    heap.room_of(handle) >= block.size
+      and heap.is_free(block.offset + block.size, heap.room_of(handle) - block.size)
+      and not heap.is_free(block.offset + heap.room_of(handle), 1)
+  }
+
+  if heap.has(handle) {
+    slot = heap.ring.slots[handle.slot]
+    block_is_in_the_way(heap, slot.next, slot.block.limit(), 1)
   }
 }
 
@@ -535,6 +660,63 @@ pub spec fn ElasticHeap.changed_only(
           }
       }
     }
+}
+
+// A block's size, plus the free bytes right behind it.
+pub spec fn ElasticHeap.room_of(self, handle: Handle) -> Int {
+  if @has(handle) { @ring.slots[handle.slot].block.span() } else { 0 }
+}
+
+pub spec fn is_listed(entries: [NewTerms], handle: Handle) -> Bool {
+  any entry in entries { entry.handle == handle }
+}
+
+// Says that the terms are valid, and allow a size that fits the block's room and holds its mark.
+pub spec fn ElasticHeap.accepts(self, entry: NewTerms) -> Bool {
+  @get(entry.handle) is some(block)
+    and entry.request.is_valid()
+    and entry.request.minimum <= @room_of(entry.handle)
+    and entry.request.largest_in(@room_of(entry.handle)) >= block.in_use
+}
+
+// Says that the first `count` entries are all accepted, and that none of them is a repeat.
+pub spec fn ElasticHeap.accepts_first(self, entries: [NewTerms], count: Int) -> Bool {
+  every at in 0..min(count, entries.size) {
+    @accepts(entries[at])
+      and every earlier in 0..at { entries[earlier].handle != entries[at].handle }
+  }
+}
+
+// Says that apart from `added`, the same handles name blocks with the same offsets and marks.
+pub spec fn ElasticHeap.has_same_blocks(self, before: ElasticHeap, added: Handle?) -> Bool {
+  @capacity == before.capacity and every handle: Handle {
+    if before.get(handle) is some(was) {
+      @get(handle) is some(now) and (now.offset, now.in_use) == (was.offset, was.in_use)
+    } else {
+      @has(handle) == (added == handle)
+    }
+  }
+}
+
+// Says that there's one true change for each block whose size differs, and no other.
+pub spec fn ElasticHeap.is_told_once(self, before: ElasticHeap, changes: [Resize]) -> Bool {
+  (every change in changes {
+    change.old_size != change.new_size
+      and before.get(change.handle)?.size == change.old_size
+      and @get(change.handle)?.size == change.new_size
+  })
+    and has_no_repeats(changes)
+    and every handle: Handle {
+      if before.get(handle) is some(was) and @get(handle)?.size != was.size {
+        any change in changes { change.handle == handle }
+      }
+    }
+}
+
+pub spec fn has_no_repeats(changes: [Resize]) -> Bool {
+  every j in 0..changes.size {
+    every i in 0..j { changes[i].handle != changes[j].handle }
+  }
 }
 
 // Says that two heaps are the same in everything but their ids.

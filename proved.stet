@@ -1,7 +1,9 @@
 // Laws about several blocks, calls or heaps. They use only what a program that imports the package
 // can see. This file has no `pub module` line, so it's only here for its proofs.
 
-import ./elastic { Allocation, ElasticHeap, Handle, Request, Resize }
+import ./elastic {
+  Allocation, ElasticHeap, Handle, NewTerms, Outcome, Request, Resize, twins_draft_alike,
+}
 
 pub proof fn no_byte_is_in_two_blocks(heap: ElasticHeap, a: Handle, b: Handle) {
   claim if a != b and heap.get(a) is some(first) and heap.get(b) is some(second) {
@@ -9,7 +11,11 @@ pub proof fn no_byte_is_in_two_blocks(heap: ElasticHeap, a: Handle, b: Handle) {
   }
 }
 
-pub type Call = allocate(Request) | free(Handle) | mark_in_use(Handle, Int)
+pub type Call =
+  | allocate(Request)
+  | free(Handle)
+  | mark_in_use(Handle, Int)
+  | change_terms(List<NewTerms>, Request?)
 
 // Whatever other owners do, and whether or not it's refused, my handle names my block. It's where
 // it was, with its minimum and all the bytes that I marked.
@@ -25,6 +31,9 @@ pub fn others_cannot_harm_my_block(edit heap: ElasticHeap, mine: Handle, calls: 
       :mark_in_use(handle, bytes) => if handle != mine {
         heap.mark_in_use(handle, bytes) catch _ { continue }
       }
+      :change_terms(entries, newcomer) => if entries.all(entry => entry.handle != mine) {
+        _ = heap.change_terms(entries, newcomer) catch _ { continue }
+      }
     }
   }
 }
@@ -36,6 +45,46 @@ spec fn is_intact(heap: ElasticHeap, before: ElasticHeap, mine: Handle) -> Bool 
       and (now.offset, now.in_use) == (was.offset, was.in_use)
       and now.size >= max(request.minimum, was.in_use)
   }
+}
+
+// Whatever terms I ask for, and whether or not they're refused, my block is where it was, with all
+// the bytes that I marked. Its size is one that its latest terms allow.
+pub fn new_terms_cannot_harm_my_block(
+  edit heap: ElasticHeap,
+  mine: Handle,
+  entries: [NewTerms],
+  newcomer: Request?,
+) {
+  claim if (old heap).get(mine) is some(was) {
+    heap.get(mine) is some(now)
+      and (now.offset, now.in_use) == (was.offset, was.in_use)
+      and now.size >= was.in_use
+      and heap.request_of(mine) is some(request)
+      and request.allows(now.size)
+  }
+
+  _ = heap.change_terms(entries, newcomer) catch _ { return }
+}
+
+// A newcomer that comes with new terms is treated just as if it were allocated right after them, so
+// all that `allocate` claims holds for it too.
+pub fn a_newcomer_follows_the_new_terms(
+  edit a: ElasticHeap,
+  edit b: ElasticHeap,
+  entries: [NewTerms],
+  request: Request,
+) -> ProofOnly<Bool> {
+  proved require identical(a, b)
+  claim result
+
+  together: Outcome? = a.change_terms(entries, request) catch _ { none }
+  _ = b.change_terms(entries) catch _ { return proof_only(together is none) }
+  apart = b.allocate(request) catch _ { return proof_only(together is none) }
+  proof_only(
+    together?.newcomer is some(placed)
+      and (placed.handle, placed.offset, placed.size) == (apart.handle, apart.offset, apart.size)
+      and identical(a, b)
+  )
 }
 
 // A handle that has been freed can't reach the block that later has its slot or its bytes.
@@ -50,6 +99,9 @@ pub fn a_freed_handle_stays_dead(edit heap: ElasticHeap, gone: Handle, calls: [C
       :allocate(request) => _ = heap.allocate(request) catch _ { continue }
       :free(handle) => _ = heap.free(handle) catch _ { continue }
       :mark_in_use(handle, bytes) => heap.mark_in_use(handle, bytes) catch _ { continue }
+      :change_terms(entries, newcomer) => _ = heap.change_terms(entries, newcomer) catch _ {
+        continue
+      }
     }
   }
 }
@@ -73,6 +125,21 @@ pub fn a_foreign_handle_changes_nothing(
 
   heap.mark_in_use(theirs, bytes) catch _ {}
   _ = heap.free(theirs) catch _ { return }
+}
+
+// Nor can it change any block's terms, wherever it is in the list.
+pub fn a_foreign_handle_refuses_its_list(
+  edit heap: ElasticHeap,
+  other: ElasticHeap,
+  entries: [NewTerms],
+  newcomer: Request?,
+) -> Bool {
+  claim if (old heap).id != other.id and any entry in entries { other.has(entry.handle) } {
+    result and identical(heap, old heap)
+  }
+
+  _ = heap.change_terms(entries, newcomer) catch _ { return true }
+  false
 }
 
 // The id has no effect on any offset, size or trim. Heaps that differ only in their ids start as
@@ -140,6 +207,30 @@ pub fn twins_mark_alike(
 
   a.mark_in_use(in_a, bytes) catch _ {}
   b.mark_in_use(in_b, bytes) catch _ {}
+}
+
+pub fn twins_change_terms_alike(
+  edit a: ElasticHeap,
+  for_a: [NewTerms],
+  edit b: ElasticHeap,
+  for_b: [NewTerms],
+  newcomer: Request?,
+) -> ProofOnly<Bool> {
+  proved require a.is_twin_of(b) and for_a.size == for_b.size
+  proved require every at, entry in for_a {
+    are_twins(a, entry.handle, b, for_b[at].handle) and entry.request == for_b[at].request
+  }
+
+  claim result and a.is_twin_of(b)
+
+  proof twins_draft_alike(a, for_a, b, for_b)
+  from_a: Outcome? = a.change_terms(for_a, newcomer) catch _ { none }
+  from_b: Outcome? = b.change_terms(for_b, newcomer) catch _ { none }
+  proof_only(
+    (from_a is none) == (from_b is none)
+      and from_a?.newcomer?.offset == from_b?.newcomer?.offset
+      and from_a?.newcomer?.size == from_b?.newcomer?.size
+  )
 }
 
 // Says that the heaps are twins, and that each handle is its own heap's for the same block.

@@ -69,6 +69,7 @@ pub fn Block.mark_in_use(edit self, bytes: Size) {
 // room.
 pub fn Block.with_terms(self, terms: Terms) -> Block {
   require @offset >= 0 and terms.minimum <= @span() and @in_use <= terms.size_within(@span())
+  claim result.has_new_terms(self, terms)
 
   size = terms.size_within(@span())
   Block { ..self, terms, size, hole: @span() - size, floor: terms.size_holding(@in_use) }
@@ -123,6 +124,14 @@ pub spec fn Block.is_new(self, terms: Terms, offset: Int) -> Bool {
 
 pub spec fn Block.is_resized(self, before: Block) -> Bool {
   @terms == before.terms and @offset == before.offset and @in_use == before.in_use
+}
+
+pub spec fn Block.has_same_room(self, other: Block) -> Bool {
+  @offset == other.offset and @limit() == other.limit()
+}
+
+pub spec fn Block.has_new_terms(self, before: Block, terms: Terms) -> Bool {
+  @terms == terms and @has_same_room(before) and @in_use == before.in_use
 }
 
 pub spec fn Block.is_marked(self, before: Block, bytes: Int) -> Bool {

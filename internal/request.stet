@@ -23,6 +23,12 @@ pub spec fn Request.allows(self, size: Int) -> Bool {
   @step >= 1 and @minimum <= size <= @preferred and (size - @minimum) % @step == 0
 }
 
+// The largest size that a valid request allows in this much room, if its minimum fits.
+pub spec fn Request.largest_in(self, room: Int) -> Int {
+  most = min(room, @preferred)
+  if @step >= 1 { most - (most - @minimum) % @step } else { 0 }
+}
+
 // Says that this is the other request, with its preferred size rounded down to a whole step.
 pub spec fn Request.is_rounded_from(self, other: Request) -> Bool {
   self == Request { ..other, preferred: @preferred }

@@ -97,6 +97,15 @@ pub spec fn Ring.differs_only_at(self, before: Ring, a: Int, b: Int) -> Bool {
     }
 }
 
+// Says that nothing differs but the blocks themselves.
+pub spec fn Ring.has_same_links(self, before: Ring) -> Bool {
+  (@capacity, @last_serial, @slots.size) == (before.capacity, before.last_serial, before.slots.size)
+    and @vacant == before.vacant
+    and every at, slot in @slots {
+      before.slots[at] == Slot { ..slot, block: before.slots[at].block }
+    }
+}
+
 pub fn Ring.new(capacity: Size) -> Ring {
   claim result.capacity == capacity and result.slots.size == 1 and result.hole_at(0) == capacity
 
@@ -162,8 +171,9 @@ pub fn Ring.mark_in_use(edit self, at: Size, bytes: Size) {
 
 // Puts another block in exactly the room that a slot's block has, for the same owner.
 pub fn Ring.replace_block(edit self, at: Size, block: Block) {
-  proved require @is_owned(at)
-  proved require block.offset == @slots[at].block.offset and block.span() == @slots[at].block.span()
+  proved require @is_owned(at) and block.has_same_room(@slots[at].block)
+  claim @has_same_links(old self) and @differs_only_at(old self, at, at)
+  claim @slots[at].block == block
 
   @slots[at].block = block
 }
