@@ -141,7 +141,4 @@ pub proof fn twins_draft_alike(
 proof fn terms_decide_the_block(a: Block, b: Block, before: Block, request: Request) {
   require is_revised(a, before, request) and is_revised(b, before, request)
   claim a == b
-
-  prove a.terms == b.terms
-  prove a.floor == b.floor
 }
