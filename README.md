@@ -1,6 +1,6 @@
 # elastic
 
-An allocator for buffers that can use more memory and can survive on less. Each request gives a minimum, a preferred size, a step and what each extra step is worth. When no hole fits a newcomer's minimum, the heap trims the tail that loses the least value. When room comes free behind a block, the block grows into it.
+An allocator for buffers that can use more memory and can survive on less. Each request gives a minimum, a preferred size, a step and what each extra step is worth. When no hole fits a newcomer's minimum, the heap trims the tail that loses the least value. When room comes free behind a block, the block grows into it. An owner can change those terms later, and keep what its block holds.
 
 The heap hands out offsets into a region that you own, such as a list of bytes or a GPU buffer. It never sees the contents, so it can't move or copy them.
 
@@ -37,6 +37,7 @@ fn main() {
 | `allocate(request)` | Returns the new block's `handle`, `offset` and `size`, and the `changes` that made room for it. | `NoRoom`, `BadRequest` |
 | `free(handle)` | Frees a block, and returns the changes of size that follow. | `UnknownBlock` |
 | `mark_in_use(handle, bytes)` | Protects the block's first `bytes` bytes from trims. It replaces the last mark, so 0 clears it. | `UnknownBlock`, `OutsideBlock` |
+| `change_terms(entries, newcomer)` | Gives each listed block a new request, and then allocates the newcomer, which is optional. Returns the `newcomer`'s `handle`, `offset` and `size`, and the `changes`. | `BadEntry`, or for the newcomer `NoRoom`, `BadRequest` |
 | `get(handle)` | Returns the block's `offset`, `size` and `in_use` as they are now, or none if it's been freed or is another heap's. | |
 | `request_of(handle)` | Returns the block's present terms as a Request, with the preferred size rounded down, or none if it's been freed or is another heap's. | |
 | `has(handle)` | Says whether the block is still allocated in this heap. | |
@@ -45,7 +46,7 @@ fn main() {
 - If every minimum and step is a multiple of some alignment, then so is every offset.
 - Bytes that a block gains hold whatever was there before.
 - A heap treats a handle from a heap with another id as it treats a freed one. Their handles are never equal, so one Map can have both heaps' handles as its keys.
-- **Give each heap an id of its own, also when it replaces another.** Heaps with the same id can't be told apart, so one's handle may name, free or mark a block in the other.
+- **Give each heap an id of its own, also when it replaces another.** Heaps with the same id can't be told apart, so one's handle may name, free, mark or change the terms of a block in the other.
 
 demo/main.stet is a video player with real bytes, which draws its region after each event. Build it with `stet build demo/main.stet -o tmp/demo`.
 
@@ -54,6 +55,61 @@ RRRRRRRRRRRRRRrrrrrrrrrrrrrrtttttttttttttttttttt  fill Read-ahead
   Thumbnails goes from 20 pages to 16
 RRRRRRRRRRRRRRrrrrrrrrrrrrrrttttttttttttttttssss  open Subtitles
 ```
+
+## Changing terms
+Whoever comes first gets the memory. Here the thumbnails and subtitles have 52 MiB of 64 when playback starts, which would leave 12 for the read-ahead. So the player makes way for it:
+
+```stet
+import media/elastic { ElasticHeap, NewTerms, Request }
+
+const mib = 1 << 20
+
+fn in_mib(minimum: Int, preferred: Int, step: Int, value: Int) -> Request {
+  Request { minimum: minimum * mib, preferred: preferred * mib, step: step * mib, value }
+}
+
+fn main() {
+  var heap = ElasticHeap.new(64 * mib, id: 1)
+  subtitles = heap.allocate(in_mib(1, 4, step: 1, value: 3))
+  thumbnails = heap.allocate(in_mib(4, 48, step: 4, value: 1))
+  heap.mark_in_use(thumbnails.handle, 6 * mib)
+
+  // Play. The thumbnails give up their spare bytes, and keep those that they've marked.
+  browsing = heap.request_of(thumbnails.handle) else panic("they haven't been freed")
+  playing = Request { ..browsing, preferred: 8 * mib }
+  outcome = heap.change_terms(
+    [NewTerms { handle: thumbnails.handle, request: playing }],
+    newcomer: in_mib(8, 60, step: 4, value: 10),
+  )
+
+  // Pass the changes on before the newcomer is used.
+  for change in outcome.changes {
+    Console.print("from {change.old_size / mib} MiB to {change.new_size / mib}")  // 48 to 8
+  }
+
+  read_ahead = outcome.newcomer else panic("one was asked for")
+  Console.print("{read_ahead.size / mib} MiB ahead, {subtitles.size / mib} of subtitles")  // 52, 4
+
+  // Browse again. The thumbnails get their old terms, and grow back once the read-ahead is gone.
+  _ = heap.change_terms([NewTerms { handle: thumbnails.handle, request: browsing }])
+  for change in heap.free(read_ahead.handle) {
+    Console.print("from {change.old_size / mib} MiB to {change.new_size / mib}")  // 8 to 48
+  }
+}
+```
+
+- A listed block keeps its handle, offset and mark. Its *room* is its size plus the free bytes right behind it, and it takes the largest size that its new terms allow there. Nobody is trimmed for it.
+- The newcomer is placed as if it were allocated right after that, so it may trim any block, listed or not.
+- There's one change for each block whose size differs from before the call. Listed blocks come first, in the list's order.
+- One fault refuses the whole call. A `BadEntry` has the `position` of the first bad entry, counting from 0, and as its `reason` the first of these that applies:
+
+| Reason | Meaning |
+|-|-|
+| `:unknown_block` | The handle is freed, or is another heap's. |
+| `:repeated` | An earlier entry has the same handle. |
+| `:bad_request(problem)` | `allocate` would refuse the request with this `BadRequest`. |
+| `:minimum_over_room(room)` | The new minimum is more than the block's room. |
+| `:size_under_mark(size, mark)` | The new size would be less than the mark. |
 
 ## Speed
 bench/main.stet times a round of `free`, `allocate` and `mark_in_use`, and takes numbers of blocks as its arguments. On one machine, across its mixes of requests:
@@ -66,15 +122,17 @@ bench/main.stet times a round of `free`, `allocate` and `mark_in_use`, and takes
 
 Those are averages. In the last column every trim looks at every block, and two ordinary kinds of buffer are enough to cause that: their tails and steps are within a factor of two, and one has the cheaper steps while the other has the longer steps or the longer tail.
 
+`change_terms` takes about 0.1 µs for each entry, or 0.6 µs in a heap of a million blocks, whether the list is short or long. A newcomer adds what `allocate` would take.
+
 ## Memory
-The heap's records are outside the region. They usually take 150 to 400 bytes for each block, and at most 1,000 for each plus 100 KB. That goes by the most blocks that it has had at once, since a freed block's record is kept for the next.
+The heap's records are outside the region. They usually take 150 to 400 bytes for each block, and at most 1,000 for each plus 100 KB. That goes by the most blocks that it has had at once, since a freed block's record is kept for the next. While `change_terms` runs, it also needs about 200 bytes for each entry.
 
 ## What's proved
 These hold for every heap, of any size, after any calls. The claims are on the calls in elastic.stet, in terms of what `get` returns, so your own proofs can use them. proved.stet has the laws about several blocks, calls or heaps.
 
 **Your block**
 - It's inside the region, and shares no byte with another.
-- Its size is your minimum plus a whole number of steps, at most your preferred size, and at least your mark.
+- Its size is your minimum plus a whole number of steps, at most your preferred size, and at least your mark. That goes by your latest terms.
 - Right after `allocate`, `get` gives the offset and size that were returned. Whatever other owners do, your handle keeps naming that block, with the same offset and mark.
 - Every change to its size is reported, and every report is true. `allocate` only shrinks other blocks, `free` only grows them, and `mark_in_use` changes nothing but that mark.
 - Between calls, if it wants another step, there's no room for that step behind it.
@@ -85,9 +143,17 @@ These hold for every heap, of any size, after any calls. The claims are on the c
 - A valid request is refused only if no trims, of any blocks, could clear a place for its minimum.
 - No other place for its minimum would have lost less value, and a trim takes the fewest steps that make room.
 
+**A change of terms**
+- An entry refuses the call exactly when it has one of the five faults above, and the failure gives the first such position. Otherwise only a newcomer can refuse it.
+- After a refusal, every block has the size, mark and terms that it had, and there's no new block.
+- Every block keeps its handle, offset and mark. A listed block has its new terms, and any other keeps its own.
+- With no newcomer, a listed block has the largest size that its terms allow in its room, and no other block changes size.
+- A newcomer is accepted, placed and given its trim just as if `allocate` had been called right after the new terms took effect. So all that's proved above of a newcomer holds, for the heap as it would be then.
+- You're told exactly once if your block's size differs from before the call, with both sizes, and not at all if it doesn't.
+
 **Heaps with different ids**
 - A heap keeps the id that it was given.
-- A handle that one of them gave out, for a new block or in a list of changes, names no block in the other, and so equals none of the other's handles. Passing it to the other's `free` or `mark_in_use` fails with `UnknownBlock`, and changes nothing.
+- A handle that one of them gave out, for a new block or in a list of changes, names no block in the other, and so equals none of the other's handles. Passing it to the other's `free` or `mark_in_use` fails with `UnknownBlock`, and changes nothing. A list of new terms that has it is refused, and changes nothing.
 - The id has no effect on any offset, size or trim. Two heaps of the same capacity that are given the same calls, each with its own handles, make the same choices, even among equal losses.
 
 **Every call**
@@ -97,13 +163,14 @@ These hold for every heap, of any size, after any calls. The claims are on the c
 ### Where the proofs stop
 - They're about offsets and sizes. It's up to you to pass each change on to its owner, to mark bytes before you write them, and to stay inside your block.
 - A handle from another heap with the same id breaks none of these rules, but it may name somebody else's block.
-- They assume the claims of Stet's std and bitset, and that there's memory for the heap's own records and stack for a search that's under 60 calls deep.
+- They assume the claims of Stet's std and bitset, and that there's memory for the heap's own records and stack for a search that's under 60 calls deep. That includes memory for a list of new terms, which can name up to 2^32 - 1 blocks.
 - They say nothing of speed or memory use, or of the demo and the benchmark.
 
 ### What's only tested
 - A newcomer's hole is within an eighth of the tightest one, and it starts at the front of that hole.
-- Offsets are aligned to whatever divides every minimum and step.
+- Offsets are aligned to whatever divides every minimum and step, old or new.
 - The limit on the heap's memory, and that a steady turnover of blocks reuses its records.
-- Which `BadRequest` a bad request gets, the numbers in a failure, and its message.
+- The order of the changes from `change_terms`, and that a short list doesn't look at every block.
+- Which `BadRequest` a bad request gets, which reason a bad entry gets, the sizes in a failure, and its message.
 
 The tests also run the heap beside a plain model that's written from the spec, and each index beside a plain search, in case a claim says the wrong thing.
