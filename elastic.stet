@@ -47,6 +47,9 @@ pub data NoRoom { minimum: Int }
 pub data UnknownBlock {}
 pub data OutsideBlock { bytes: Int, size: Size }
 
+// A block is in the way of a smaller region. `smallest_capacity` is where the last block ends.
+pub data BlockPastEnd { smallest_capacity: Size }
+
 // The first entry of a list of new terms that can't be met. Positions count from 0.
 pub data BadEntry { position: Size, reason: EntryFault }
 
@@ -68,6 +71,12 @@ pub UnknownBlock is Shown {
 
 pub OutsideBlock is Shown {
   fn text(self) -> Text { "can't mark {@bytes} bytes in a block of {@size}" }
+}
+
+pub BlockPastEnd is Shown {
+  fn text(self) -> Text {
+    "the blocks need a region of at least {@smallest_capacity} bytes"
+  }
 }
 
 pub BadEntry is Shown {
@@ -360,6 +369,20 @@ pub fn ElasticHeap.change_terms(
 
   Allocation { handle, offset, size, .. } = placed
   Outcome { newcomer: Placement { handle, offset, size }, changes }
+}
+
+// Moves the region's end, and returns the growth of the last block, if that one can use the added
+// bytes. Only free bytes at the end can be given up, and nobody is trimmed for that.
+pub fn ElasticHeap.resize(edit self, capacity: Size) -> List<Resize> fails BlockPastEnd {
+  last = @ring.last()
+  block = @ring.slots[last].block
+  if capacity < block.end() { fail BlockPastEnd { smallest_capacity: block.end() } }
+
+  @capacity = capacity
+  @ring.set_capacity(capacity)
+  @holes.set_capacity(capacity)
+  reindex(edit @holes, edit @trims, last, @ring.slots[last].block.hole)
+  @changes_since(last, block.size)
 }
 
 // Returns where a block is now, or none if it has been freed or is another heap's.

@@ -75,7 +75,7 @@ pub fn Block.with_terms(self, terms: Terms) -> Block {
   Block { ..self, terms, size, hole: @span() - size, floor: terms.size_holding(@in_use) }
 }
 
-// Takes over the room of the next block, which has been freed, and grows into it.
+// Takes over the room of a freed block or a larger region, and grows into it.
 pub fn Block.absorb(edit self, room: Size) {
   require @offset + @span() + room <= max_capacity
   claim @span() == (old self).span() + room
@@ -87,6 +87,13 @@ pub fn Block.absorb(edit self, room: Size) {
     @size = @terms.size_within(span)
     @hole = span - @size
   }
+}
+
+// Gives up the last bytes of the hole, for a smaller region.
+pub fn Block.shorten_hole(edit self, bytes: Size) {
+  require bytes <= @hole
+
+  @hole -= bytes
 }
 
 // The largest newcomer that could be put behind this block.

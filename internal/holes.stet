@@ -22,7 +22,7 @@ pub type Holes {
   used_bins: BitSet,
   places: List<Place>,
 }
-  claim @bins.size == bin_of(@capacity) + 1 and @bins[0].items.size == 0
+  claim bin_of(@capacity) < @bins.size <= 433 and @bins[0].items.size == 0
   claim every bin: Int {
     @used_bins.has(bin) == (0 <= bin < @bins.size and @bins[bin].items.size > 0)
   }
@@ -54,6 +54,12 @@ pub fn Holes.new(capacity: Size) -> Holes {
 
   bins = List.filled(bin_of(capacity) + 1, Pile<Hole>.new())
   Holes { capacity, bins, used_bins: BitSet.new(), places: [] }
+}
+
+// Adds the bins that a larger region needs. A smaller one keeps them, since there are 433 at most.
+pub fn Holes.set_capacity(edit self, capacity: Size) {
+  @bins.grow_to(bin_of(capacity) + 1, Pile.new())
+  @capacity = capacity
 }
 
 // Returns the size of the largest hole, or 0 if there are none.

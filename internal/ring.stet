@@ -160,6 +160,23 @@ pub fn Ring.remove(edit self, at: Size) {
   @vacant.push(at)
 }
 
+// The slot whose hole runs to the region's end, which is slot 0 if there are no blocks.
+pub fn Ring.last(self) -> Size { @slots[0].previous }
+
+// Moves the region's end, and with it the end of the last hole. The last block grows if it can.
+pub fn Ring.set_capacity(edit self, capacity: Size) {
+  proved require capacity >= @slots[@last()].block.end()
+
+  edit block = @slots[@last()].block
+  if capacity >= @capacity {
+    block.absorb(capacity - @capacity)
+  } else {
+    block.shorten_hole(@capacity - capacity)
+  }
+
+  @capacity = capacity
+}
+
 pub fn Ring.mark_in_use(edit self, at: Size, bytes: Size) {
   require at < @slots.size and bytes <= @slots[at].block.size
   claim @slots.size == old @slots.size and @differs_only_at(old self, at, at)

@@ -1,0 +1,124 @@
+// Moving the region's end, to follow a budget.
+
+import elastic {
+  BadEntry, BlockPastEnd, ElasticHeap, Extent, Handle, NewTerms, NoRoom, Request, Resize,
+}
+
+fn terms(minimum: Int, preferred: Int, step: Int, value: Int) -> Request {
+  Request { minimum, preferred, step, value }
+}
+
+// A heap of 1,000, with a fixed 600 at offset 0 and a fixed 300 at 600.
+fn two_blocks() -> (ElasticHeap, Handle, Handle) {
+  var heap = ElasticHeap.new(1000, id: 7)
+  first = heap.allocate(Request.fixed(600)).handle
+  second = heap.allocate(Request.fixed(300)).handle
+  (heap, first, second)
+}
+
+test "added bytes join the free bytes at the end" {
+  var (heap, first, second) = two_blocks()
+  expect heap.allocate(Request.fixed(400)) fails NoRoom { minimum: 400 }
+  expect heap.resize(1300) == []
+  expect heap.capacity == 1300 and heap.id == 7
+  expect heap.get(first) == Extent { offset: 0, size: 600, in_use: 0 }
+  expect heap.get(second) == Extent { offset: 600, size: 300, in_use: 0 }
+  expect heap.allocate(Request.fixed(400)).offset == 900
+}
+
+test "some of the free bytes at the end can be given up" {
+  var (heap, _, _) = two_blocks()
+  expect heap.resize(950) == []
+  expect heap.allocate(Request.fixed(51)) fails NoRoom { minimum: 51 }
+  expect heap.allocate(Request.fixed(50)).offset == 900
+}
+
+test "all of the free bytes at the end can be given up, and had back" {
+  var (heap, _, _) = two_blocks()
+  expect heap.resize(900) == []
+  expect heap.allocate(Request.fixed(1)) fails NoRoom { minimum: 1 }
+  expect heap.resize(1000) == []
+  expect heap.allocate(Request.fixed(100)).offset == 900
+}
+
+test "a resize to the same capacity succeeds" {
+  var (heap, _, _) = two_blocks()
+  expect heap.resize(1000) == []
+  expect heap.allocate(Request.fixed(100)).offset == 900
+}
+
+test "a resize that would cut a block is refused, and changes nothing" {
+  var (heap, _, _) = two_blocks()
+  expect heap.resize(each(899, 0)) fails BlockPastEnd { smallest_capacity: 900 }
+  expect heap.capacity == 1000
+  expect heap.allocate(Request.fixed(100)).offset == 900
+}
+
+test "free bytes before the last block can't be given up" {
+  var (heap, first, _) = two_blocks()
+  _ = heap.free(first)
+  expect heap.resize(899) fails BlockPastEnd { smallest_capacity: 900 }
+}
+
+test "once the last block is freed, the region can end with the one before it" {
+  var (heap, _, second) = two_blocks()
+  _ = heap.free(second)
+  expect heap.resize(599) fails BlockPastEnd { smallest_capacity: 600 }
+  expect heap.resize(600) == []
+}
+
+test "nobody is trimmed for a smaller region, but new terms can make way for it" {
+  var heap = ElasticHeap.new(1000, id: 1)
+  handle = heap.allocate(terms(100, 1000, 100, 1)).handle
+  heap.mark_in_use(handle, 150)
+  expect heap.resize(400) fails BlockPastEnd { smallest_capacity: 1000 }
+  expect heap.get(handle)?.size == 1000
+
+  _ = heap.change_terms([NewTerms { handle, request: terms(100, 400, 100, 1) }])
+  expect heap.resize(400) == []
+  expect heap.get(handle) == Extent { offset: 0, size: 400, in_use: 150 }
+  expect heap.change_terms([NewTerms { handle, request: Request.fixed(500) }]) fails BadEntry {
+    position: 0,
+    reason: :minimum_over_room(400),
+  }
+}
+
+test "added bytes are used before anybody is trimmed" {
+  var heap = ElasticHeap.new(1000, id: 1)
+  a = heap.allocate(terms(100, 700, 100, 1)).handle
+  _ = heap.allocate(Request.fixed(300))
+  expect heap.resize(1200) == []
+
+  first = heap.allocate(Request.fixed(200))
+  expect first.offset == 1000 and first.changes == []
+  second = heap.allocate(Request.fixed(200))
+  expect second.offset == 500
+  expect second.changes == [Resize { handle: a, old_size: 700, new_size: 500 }]
+}
+
+test "the last block grows by the whole steps that it wants, and its owner is told" {
+  var heap = ElasticHeap.new(450, id: 1)
+  handle = heap.allocate(terms(100, 800, 100, 1)).handle
+  heap.mark_in_use(handle, 150)
+  expect heap.resize(499) == []
+  expect heap.resize(500) == [Resize { handle, old_size: 400, new_size: 500 }]
+  expect heap.resize(2000) == [Resize { handle, old_size: 500, new_size: 800 }]
+  expect heap.get(handle) == Extent { offset: 0, size: 800, in_use: 150 }
+  expect heap.resize(450) fails BlockPastEnd { smallest_capacity: 800 }
+  expect heap.allocate(Request.fixed(1200)).offset == 800
+}
+
+test "an empty region can become a huge one, and then empty again" {
+  (capacity, preferred) = each((1 << 40, 1 << 50), (1 << 56, Int.max_value()))
+  var heap = ElasticHeap.new(0, id: 1)
+  expect heap.resize(capacity) == []
+  placed = heap.allocate(terms(1, preferred, 1, 1))
+  expect (placed.offset, placed.size) == (0, capacity)
+
+  _ = heap.free(placed.handle)
+  expect heap.resize(0) == []
+  expect heap.allocate(Request.fixed(1)) fails NoRoom { minimum: 1 }
+}
+
+expect "{BlockPastEnd { smallest_capacity: 900 }}"
+  == "the blocks need a region of at least 900 bytes"
