@@ -193,6 +193,20 @@ fn World.changes_since(self, before: [Owner], listed: [Handle]) -> List<Resize> 
   changes.sorted_by(change => listed.find(change.handle) else listed.size)
 }
 
+fn World.resize(edit self, capacity: Size) {
+  needed = @owners.map(owner => owner.offset + owner.size).max() else 0
+  if capacity < needed {
+    expect @heap.resize(capacity) fails BlockPastEnd { smallest_capacity }
+      and smallest_capacity == needed
+    return
+  }
+
+  changes = @heap.resize(capacity)
+  expect changes.all(change => change.new_size > change.old_size)
+  @apply(changes)
+  @capacity = capacity
+}
+
 // Every handle that the heap has given out, whether or not it's been freed.
 fn World.handles(self) -> List<Handle> { @owners.map(owner => owner.handle) + @freed }
 
@@ -208,6 +222,8 @@ fn World.expect_unknown(edit self, handle: Handle, bytes: Int) {
 }
 
 fn World.expect_rules(self) {
+  expect @heap.capacity == @capacity
+
   // No block overlaps another or leaves the region.
   expect @holes().all(hole => hole >= 0)
   for at, owner in @owners {
@@ -241,6 +257,7 @@ type Step =
   | mark(u8, u8)
   | use_freed(u8)
   | change_terms(List<(u8, Wish)>, Wish?)
+  | resize(u8)
 
 fn World.take_step(edit self, step: Step) {
   match step {
@@ -257,6 +274,7 @@ fn World.take_step(edit self, step: Step) {
 
       @change_terms(entries, newcomer.map(wish => wish.request()))
     }
+    :resize(capacity) => @resize(capacity)
   }
 
   @expect_rules()
@@ -365,6 +383,29 @@ test "a crowded heap keeps the rules while its blocks' terms keep changing" {
         entries,
         if rng.chance(0.4) { any_dubious_request(edit rng, 2 * scale) } else { none },
       )
+    }
+
+    world.expect_rules()
+  }
+}
+
+test "a crowded heap keeps the rules while its region's end keeps moving" {
+  scale = each(4, 40, 1000)
+  var rng = random.new(scale), world = World.new(0, id: 1, scan_limit: each(0, 1000))
+  for _ in 0..2000 {
+    if rng.chance(0.3) {
+      // Small moves change the last hole by less than a step, and with it what a trim there loses.
+      world.resize(rng.between(max(world.capacity - scale, 0), world.capacity + scale))
+    } else if world.owners.is_empty() or rng.chance(0.6) {
+      world.allocate(any_request(edit rng, scale))
+    } else {
+      at = if rng.chance(0.5) { world.owners.size - 1 } else { rng.below(world.owners.size) }
+      Owner { handle, size, .. } = world.owners[at]
+      match rng.below(4) {
+        0 => world.mark(at, rng.between(0, size))
+        1 => world.change_terms([NewTerms { handle, request: any_request(edit rng, scale) }])
+        else => world.free(at)
+      }
     }
 
     world.expect_rules()
