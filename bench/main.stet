@@ -94,6 +94,20 @@ fn measure_new_terms(blocks: Size, list_size: Size) -> Text {
   "{(Clock.monotonic() - start).micros() * 1000 / (passes * blocks)} ns an entry"
 }
 
+// The region's end moves out and back, behind a heap that's full.
+fn measure_resize(blocks: Size) -> Text {
+  var heap = ElasticHeap.new(blocks * 16, id: 1)
+  for _ in 0..blocks { _ = heap.allocate(Request.fixed(16)) }
+
+  start = Clock.monotonic()
+  for added in 1..=rounds {
+    _ = heap.resize(blocks * 16 + added)
+    _ = heap.resize(blocks * 16)
+  }
+
+  "{(Clock.monotonic() - start).micros() * 1000 / (2 * rounds)} ns a call"
+}
+
 fn main() -> u8 {
   for argument in Env.args() {
     if argument.to_int() is some(blocks) and blocks >= 1 {
@@ -107,6 +121,8 @@ fn main() -> u8 {
       for size in [1, blocks] {
         Console.print("{blocks} blocks, new terms for {size}: {measure_new_terms(blocks, size)}")
       }
+
+      Console.print("{blocks} blocks, resize: {measure_resize(blocks)}")
     } else {
       Log.line("each argument must be a number of blocks")
       return 2

@@ -89,3 +89,23 @@ test "changes of terms don't make the heap's records grow" (seed: u64) {
     }
   })
 }
+
+test "resizes don't make the heap's records grow" {
+  count = each(0, 1, 1100)
+  tasks.isolated(limits: limits, () => {
+    request = Request { minimum: 1, preferred: 2, step: 1, value: 1 }
+    var heap = ElasticHeap.new(2 * count, id: 1)
+    for _ in 0..count { _ = heap.allocate(request) }
+
+    // The last hole passes through every bin, and its tail through every magnitude of reach.
+    for _ in 0..10 {
+      var hole = 0
+      while hole <= Size.largest() - 2 * count {
+        _ = heap.resize(2 * count + hole)
+        ask_for_too_much(edit heap)
+        expect memory_used() <= allowance(count)
+        hole += hole / 16 + 1
+      }
+    }
+  })
+}

@@ -120,5 +120,25 @@ test "an empty region can become a huge one, and then empty again" {
   expect heap.allocate(Request.fixed(1)) fails NoRoom { minimum: 1 }
 }
 
+// If each call looked at every block, this would be far over a test's limits.
+test "a resize is quick in a large heap, whether it grows, shrinks or is refused" {
+  count = 100_000
+  var heap = ElasticHeap.new(800_000, id: 1)
+  for _ in 0..count { _ = heap.allocate(Request.fixed(8)) }
+
+  for _ in 0..count {
+    old_end = heap.capacity
+    expect heap.resize(old_end + 8) == []
+    expect heap.allocate(Request.fixed(8)).offset == old_end
+  }
+
+  expect heap.capacity == 1_599_992 + 8
+  for _ in 0..count {
+    expect heap.resize(1_600_008) == []
+    expect heap.resize(1_600_000) == []
+    expect heap.resize(0) fails BlockPastEnd { smallest_capacity: 1_600_000 }
+  }
+}
+
 expect "{BlockPastEnd { smallest_capacity: 900 }}"
   == "the blocks need a region of at least 900 bytes"
