@@ -374,6 +374,34 @@ pub fn ElasticHeap.change_terms(
 // Moves the region's end, and returns the growth of the last block, if that one can use the added
 // bytes. Only free bytes at the end can be given up, and nobody is trimmed for that.
 pub fn ElasticHeap.resize(edit self, capacity: Size) -> List<Resize> fails BlockPastEnd {
+  claim terminates
+  claim never panics
+
+  // It's refused just if a block is in the way, and then gives the least that would be accepted.
+  claim succeeds == (old self).fits_in(capacity)
+  claim if fails BlockPastEnd(refusal) {
+    identical(self, old self) and every other: Size {
+      (old self).fits_in(other) == (other >= refusal.smallest_capacity)
+    }
+  }
+
+  claim if succeeds { @capacity == capacity }
+
+  // Every block keeps its handle, offset, mark and terms, and all of its bytes. None is added.
+  claim every handle: Handle {
+    @request_of(handle) == (old self).request_of(handle)
+      and if (old self).get(handle) is some(was) {
+        @get(handle) is some(now)
+          and (now.offset, now.in_use) == (was.offset, was.in_use)
+          and now.size >= was.size
+      }
+  }
+
+  // Any growth is reported, and only a larger region causes it.
+  claim if succeeds { @is_told_once(old self, result) }
+  claim if succeeds and capacity <= old @capacity { result == [] }
+
+  proof last_block_decides_the_fit(self)
   last = @ring.last()
   block = @ring.slots[last].block
   if capacity < block.end() { fail BlockPastEnd { smallest_capacity: block.end() } }
@@ -739,6 +767,13 @@ pub spec fn ElasticHeap.is_told_once(self, before: ElasticHeap, changes: [Resize
 pub spec fn has_no_repeats(changes: [Resize]) -> Bool {
   every j in 0..changes.size {
     every i in 0..j { changes[i].handle != changes[j].handle }
+  }
+}
+
+// Says that no block would have a byte beyond the end of a region of this size.
+pub spec fn ElasticHeap.fits_in(self, capacity: Int) -> Bool {
+  every handle: Handle {
+    if @get(handle) is some(block) { block.offset + block.size <= capacity }
   }
 }
 

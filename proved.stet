@@ -16,6 +16,7 @@ pub type Call =
   | free(Handle)
   | mark_in_use(Handle, Int)
   | change_terms(List<NewTerms>, Request?)
+  | resize(Size)
 
 // Whatever other owners do, and whether or not it's refused, my handle names my block. It's where
 // it was, with its minimum and all the bytes that I marked.
@@ -34,6 +35,7 @@ pub fn others_cannot_harm_my_block(edit heap: ElasticHeap, mine: Handle, calls: 
       :change_terms(entries, newcomer) => if entries.all(entry => entry.handle != mine) {
         _ = heap.change_terms(entries, newcomer) catch _ { continue }
       }
+      :resize(capacity) => _ = heap.resize(capacity) catch _ { continue }
     }
   }
 }
@@ -87,6 +89,17 @@ pub fn a_newcomer_follows_the_new_terms(
   )
 }
 
+// Whether or not a resize is refused, every byte that I had is still mine, and still in the region.
+pub fn a_resize_hands_back_no_byte_of_mine(edit heap: ElasticHeap, mine: Handle, capacity: Size) {
+  claim every byte: Size {
+    if (old heap).is_in_the_way(mine, byte, 1) {
+      heap.is_in_the_way(mine, byte, 1) and byte < heap.capacity
+    }
+  }
+
+  _ = heap.resize(capacity) catch _ { return }
+}
+
 // A handle that has been freed can't reach the block that later has its slot or its bytes.
 pub fn a_freed_handle_stays_dead(edit heap: ElasticHeap, gone: Handle, calls: [Call]) {
   claim if (old heap).has(gone) { heap.get(gone) is none }
@@ -102,6 +115,7 @@ pub fn a_freed_handle_stays_dead(edit heap: ElasticHeap, gone: Handle, calls: [C
       :change_terms(entries, newcomer) => _ = heap.change_terms(entries, newcomer) catch _ {
         continue
       }
+      :resize(capacity) => _ = heap.resize(capacity) catch _ { continue }
     }
   }
 }
@@ -230,6 +244,25 @@ pub fn twins_change_terms_alike(
     (from_a is none) == (from_b is none)
       and from_a?.newcomer?.offset == from_b?.newcomer?.offset
       and from_a?.newcomer?.size == from_b?.newcomer?.size
+  )
+}
+
+pub fn twins_resize_alike(
+  edit a: ElasticHeap,
+  edit b: ElasticHeap,
+  capacity: Size,
+) -> ProofOnly<Bool> {
+  proved require a.is_twin_of(b)
+  claim result and a.is_twin_of(b)
+
+  from_a: List<Resize>? = a.resize(capacity) catch _ { none }
+  from_b: List<Resize>? = b.resize(capacity) catch _ { none }
+  proof_only(
+    if from_a is some(first) {
+      from_b is some(second) and are_alike(a, first, b, second)
+    } else {
+      from_b is none
+    }
   )
 }
 

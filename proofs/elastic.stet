@@ -151,3 +151,13 @@ proof fn search_covers_every_place(heap: ElasticHeap, size: Int, found: Size?) {
     }
   }
 }
+
+// No block ends after the last one, so a resize needn't look at any other.
+proof fn last_block_decides_the_fit(heap: ElasticHeap) {
+  spec last = heap.ring.last()
+  claim every capacity: Size {
+    heap.fits_in(capacity) == (capacity >= heap.ring.slots[last].block.end())
+  }
+
+  if last != 0 { prove heap.get(heap.handle_at(last)) is not none }
+}
