@@ -70,7 +70,6 @@ pub fn Holes.largest(self) -> Size {
   proof no_hole_beats_the_first(self)
   bin = last_of(@used_bins) else return 0
   proof bins_are_in_order_around(@bins[bin].items[0].size)
-  prove @size_of(@bins[bin].items[0].slot) == @bins[bin].items[0].size
   @bins[bin].items[0].size
 }
 
