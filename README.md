@@ -2,7 +2,7 @@
 
 An allocator for buffers that can use more memory and can survive on less. Each request gives a minimum, a preferred size, a step and what each extra step is worth. When no hole fits a newcomer's minimum, the heap trims the tail that loses the least value. When room comes free behind a block, the block grows into it. An owner can change those terms later, and keep what its block holds.
 
-The heap hands out offsets into a region that you own, such as a list of bytes or a GPU buffer. It never sees the contents, so it can't move or copy them.
+The heap hands out offsets into a region that you own, such as a list of bytes or a GPU buffer. It never sees the contents, so it can't move or copy them. The region's end can move, so a heap can follow a budget.
 
 ## Using it
 Add the package with `stet add PATH/TO/THIS/FOLDER media/elastic`, and then:
@@ -38,6 +38,7 @@ fn main() {
 | `free(handle)` | Frees a block, and returns the changes of size that follow. | `UnknownBlock` |
 | `mark_in_use(handle, bytes)` | Protects the block's first `bytes` bytes from trims. It replaces the last mark, so 0 clears it. | `UnknownBlock`, `OutsideBlock` |
 | `change_terms(entries, newcomer)` | Gives each listed block a new request, and then allocates the newcomer, which is optional. Returns the `newcomer`'s `handle`, `offset` and `size`, and the `changes`. | `BadEntry`, or for the newcomer `NoRoom`, `BadRequest` |
+| `resize(capacity)` | Moves the region's end, and returns the changes of size that follow. The capacity is any that `new` takes. | `BlockPastEnd` |
 | `get(handle)` | Returns the block's `offset`, `size` and `in_use` as they are now, or none if it's been freed or is another heap's. | |
 | `request_of(handle)` | Returns the block's present terms as a Request, with the preferred size rounded down, or none if it's been freed or is another heap's. | |
 | `has(handle)` | Says whether the block is still allocated in this heap. | |
@@ -111,6 +112,54 @@ fn main() {
 | `:minimum_over_room(room)` | The new minimum is more than the block's room. |
 | `:size_under_mark(size, mark)` | The new size would be less than the mark. |
 
+## Following a budget
+Call `resize` whenever the budget changes. The region still starts at 0, the heap keeps its id, and every block keeps its handle, offset, mark and terms.
+
+```stet
+import media/elastic { ElasticHeap, NewTerms, Request, Resize }
+
+const mib = 1 << 20
+
+fn tell_owners(changes: [Resize]) {
+  for change in changes {
+    Console.print("from {change.old_size / mib} MiB to {change.new_size / mib}")
+  }
+}
+
+// Gets as near to the budget as the blocks allow.
+fn follow_budget(edit heap: ElasticHeap, budget: Size) {
+  changes = heap.resize(budget) catch refusal { heap.resize(refusal.smallest_capacity) }
+  tell_owners(changes)
+  Console.print("the region has {heap.capacity / mib} MiB")
+}
+
+fn main() {
+  var heap = ElasticHeap.new(64 * mib, id: 1)
+  usual = Request { minimum: 8 * mib, preferred: 56 * mib, step: 4 * mib, value: 10 }
+  read_ahead = heap.allocate(usual)
+  heap.mark_in_use(read_ahead.handle, 10 * mib)
+
+  // The system runs short. The free bytes go at once, but the read-ahead is in the way of the rest.
+  budget = 32 * mib
+  follow_budget(edit heap, budget)  // The region has 56 MiB.
+
+  lean = Request { ..usual, preferred: budget - read_ahead.offset }
+  outcome = heap.change_terms([NewTerms { handle: read_ahead.handle, request: lean }])
+  tell_owners(outcome.changes)  // 56 to 32
+  follow_budget(edit heap, budget)  // The region has 32 MiB.
+
+  // It has no room to grow now, so it can have its usual terms back, ready for a larger budget.
+  _ = heap.change_terms([NewTerms { handle: read_ahead.handle, request: usual }])
+
+  // The player comes to the front.
+  follow_budget(edit heap, 96 * mib)  // 32 to 56, and the region has 96 MiB.
+}
+```
+
+- **To grow,** get the memory first, and then resize. The added bytes join any free bytes at the end. If the last block wants more steps, it takes them at once, so pass the changes on. To keep the bytes for a newcomer, first lower that block's preferred size.
+- **To shrink,** resize first, and then hand back only what's past `heap.capacity`. Only free bytes at the end can be given up, and nobody is trimmed. If a block has a byte beyond the new end, nothing changes, and `BlockPastEnd` gives the `smallest_capacity` that would be accepted just now.
+- **To go lower than that,** use `get` to find your blocks that end past the budget, and free them or give them smaller terms. The block before a freed one may grow into its room, and so be in the way in its turn. Lower its preferred size too.
+
 ## Speed
 bench/main.stet times a round of `free`, `allocate` and `mark_in_use`, and takes numbers of blocks as its arguments. On one machine, across its mixes of requests:
 
@@ -123,6 +172,8 @@ bench/main.stet times a round of `free`, `allocate` and `mark_in_use`, and takes
 Those are averages. In the last column every trim looks at every block, and two ordinary kinds of buffer are enough to cause that: their tails and steps are within a factor of two, and one has the cheaper steps while the other has the longer steps or the longer tail.
 
 `change_terms` takes about 0.1 µs for each entry, or 0.6 µs in a heap of a million blocks, whether the list is short or long. A newcomer adds what `allocate` would take.
+
+`resize` looks only at the last block, and takes about 0.01 µs, even in a heap of a million.
 
 ## Memory
 The heap's records are outside the region. They usually take 150 to 400 bytes for each block, and at most 1,000 for each plus 100 KB. That goes by the most blocks that it has had at once, since a freed block's record is kept for the next. While `change_terms` runs, it also needs about 200 bytes for each entry.
@@ -151,6 +202,12 @@ These hold for every heap, of any size, after any calls. The claims are on the c
 - A newcomer is accepted, placed and given its trim just as if `allocate` had been called right after the new terms took effect. So all that's proved above of a newcomer holds, for the heap as it would be then.
 - You're told exactly once if your block's size differs from before the call, with both sizes, and not at all if it doesn't.
 
+**A resize**
+- Every block keeps its handle, offset, mark and terms, and every byte that it had. Those bytes are all still in the region.
+- It's refused exactly when a block has a byte beyond the new end. Then nothing at all changes, and the failure gives the smallest capacity that would be accepted.
+- Otherwise the capacity is the new one, and all that's proved of later calls goes by it.
+- Only a larger region makes a block grow, and its owner is told exactly once.
+
 **Heaps with different ids**
 - A heap keeps the id that it was given.
 - A handle that one of them gave out, for a new block or in a list of changes, names no block in the other, and so equals none of the other's handles. Passing it to the other's `free` or `mark_in_use` fails with `UnknownBlock`, and changes nothing. A list of new terms that has it is refused, and changes nothing.
@@ -170,7 +227,7 @@ These hold for every heap, of any size, after any calls. The claims are on the c
 - A newcomer's hole is within an eighth of the tightest one, and it starts at the front of that hole.
 - Offsets are aligned to whatever divides every minimum and step, old or new.
 - The limit on the heap's memory, and that a steady turnover of blocks reuses its records.
-- The order of the changes from `change_terms`, and that a short list doesn't look at every block.
-- Which `BadRequest` a bad request gets, which reason a bad entry gets, the sizes in a failure, and its message.
+- The order of the changes from `change_terms`, and that neither a short list nor a resize looks at every block.
+- Which `BadRequest` a bad request gets, which reason a bad entry gets, the sizes in any failure but `BlockPastEnd`, and every failure's message.
 
 The tests also run the heap beside a plain model that's written from the spec, and each index beside a plain search, in case a claim says the wrong thing.
