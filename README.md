@@ -184,14 +184,14 @@ These hold for every heap, of any size, after any calls. The claims are on the c
 **Your block**
 - It's inside the region, and shares no byte with another.
 - Its size is your minimum plus a whole number of steps, at most your preferred size, and at least your mark. That goes by your latest terms.
-- Right after `allocate`, `get` gives the offset and size that were returned. Whatever other owners do, your handle keeps naming that block, with the same offset and mark.
+- Right after `allocate`, `get` gives the offset and size that were returned. Whatever other owners do with their own handles, your handle keeps naming that block, with the same offset and mark.
 - Every change to its size is reported, and every report is true. `allocate` only shrinks other blocks, `free` only grows them, and `mark_in_use` changes nothing but that mark.
 - Between calls, if it wants another step, there's no room for that step behind it.
 - Once it's freed, its handle never names a block again.
 
 **A newcomer**
-- If its minimum fits in any free bytes, it's accepted and nobody is trimmed. No free bytes could have given it another step that it wants.
-- A valid request is refused only if no trims, of any blocks, could clear a place for its minimum.
+- If its minimum fits in a *hole*, which is one unbroken run of free bytes, it's accepted and nobody is trimmed. No hole could have given it another step that it wants.
+- A valid request is refused only if no trims, of any blocks, could make a hole for its minimum. Blocks never move, so separate holes don't add up.
 - No other place for its minimum would have lost less value, and a trim takes the fewest steps that make room.
 
 **A change of terms**
@@ -206,20 +206,21 @@ These hold for every heap, of any size, after any calls. The claims are on the c
 - Every block keeps its handle, offset, mark and terms, and every byte that it had. Those bytes are all still in the region.
 - It's refused exactly when a block has a byte beyond the new end. Then nothing at all changes, and the failure gives the smallest capacity that would be accepted.
 - Otherwise the capacity is the new one, and all that's proved of later calls goes by it.
-- Only a larger region makes a block grow, and its owner is told exactly once.
+- No block changes size unless the region gets larger. If one grows, its owner is told exactly once.
 
 **Heaps with different ids**
 - A heap keeps the id that it was given.
 - A handle that one of them gave out, for a new block or in a list of changes, names no block in the other, and so equals none of the other's handles. Passing it to the other's `free` or `mark_in_use` fails with `UnknownBlock`, and changes nothing. A list of new terms that has it is refused, and changes nothing.
-- The id has no effect on any offset, size or trim. Two heaps of the same capacity that are given the same calls, each with its own handles, make the same choices, even among equal losses.
+- The id has no effect on any offset, size or trim. Two new heaps of the same capacity that are given the same calls, each with its own handles, make the same choices, even among equal losses.
 
 **Every call**
 - A call that fails changes no block.
-- A call ends, and doesn't panic. There's one exception, which is the one call of `panic` that `stet add` reports: a heap's 2^63rd allocation, when it has run out of handles. That would take 29,000 years at ten million a second.
+- A call ends, and doesn't panic unless the heap has run out of handles for new blocks. That's the one call of `panic` that `stet add` reports.
 
 ### Where the proofs stop
 - They're about offsets and sizes. It's up to you to pass each change on to its owner, to mark bytes before you write them, and to stay inside your block.
 - A handle from another heap with the same id breaks none of these rules, but it may name somebody else's block.
+- They don't say how soon a heap runs out of handles, and no test does. The code counts up by one, so it's at the 2^63rd allocation, which would take 29,000 years at ten million a second.
 - They assume the claims of Stet's std and bitset, and that there's memory for the heap's own records and stack for a search that's under 60 calls deep. That includes memory for a list of new terms, which can name up to 2^32 - 1 blocks.
 - They say nothing of speed or memory use, or of the demo and the benchmark.
 
@@ -228,6 +229,7 @@ These hold for every heap, of any size, after any calls. The claims are on the c
 - Offsets are aligned to whatever divides every minimum and step, old or new.
 - The limit on the heap's memory, and that a steady turnover of blocks reuses its records.
 - The order of the changes from `change_terms`, and that neither a short list nor a resize looks at every block.
+- Whether `change_terms` fails with `NoRoom` or `BadRequest` when it refuses a newcomer.
 - Which `BadRequest` a bad request gets, which reason a bad entry gets, the sizes in any failure but `BlockPastEnd`, and every failure's message.
 
 The tests also run the heap beside a plain model that's written from the spec, and each index beside a plain search, in case a claim says the wrong thing.
