@@ -24,3 +24,22 @@ Two slips were planted in a scratch copy, and all 246 claims still held with eac
 
 - **A heap that runs out of handles at its 2^23rd allocation, and panics.** All 95 tests passed too. So it isn't proved that this takes 2^63 allocations. The committed heap made 100 million without trouble.
 - **A `change_terms` that gives `BadRequest` for a valid newcomer that has no room.** Six tests caught it.
+
+## 2027-01-07, at 00c737f
+**No bug found.** This second review looked where the first didn't, and left out the check of what's called proved, as its issue asked.
+
+### What was tried
+The calls came from separate projects that added the package.
+
+- **"The old calls keep their answers and their speed."** 7.2 million random rounds of `free`, `allocate` and `mark_in_use`, with 254,000 trims, many ties and up to 20,000 blocks, gave the same offsets, sizes and refusals as at 13f87a3, 71a081e, cbe38a0 and 393b0cd. With changes of terms mixed in, they matched 393b0cd. The benchmark is no slower than before the last two tickets, apart from noise.
+- **Other builds.** The run with changes of terms gave the same answers in a `--dev` build, in JavaScript and in WebAssembly. The last two also chose rightly between losses near 2^118, and searched a million tails without running out of stack. `stet release` passes.
+- **Four cores sharing one heap under a lock, with real bytes,** for 6 million steps with 345,000 trims. Owners learned their sizes only from the changes. The budget kept moving, and was followed by lowering preferred sizes and cutting the real region. No marked byte was lost, and offsets stayed aligned though the capacities weren't.
+- **Misuse.** The compiler refuses to copy a heap (also through `List.filled`, `Frozen` or `..`), set its capacity, forge a handle, import internal/, or silently drop the changes from `free` or `resize`.
+- **Awkward orders, up to a million blocks:** rising, falling, random and zero values, a million holes of nearly one size, lists of blocks a power of two apart, repeated refusals, and a large heap that has emptied. None took over 2 s, apart from gap 2 below.
+- **Peak memory during `change_terms`,** with 300,000 to a million entries, was 155 to 183 bytes an entry. README.md says about 200.
+
+### Known gaps, for the owner to decide
+Neither breaks a rule.
+
+1. **A budget outside 0 to 2^56 panics in the caller, and README.md doesn't give that range.** A caller read an Int and passed it to `resize` with a `catch`. It built with no warning. With -1, or the largest Int for "no limit", it stopped with "not a valid Size". That's Stet's guard on a `Size`, which `new` takes too. But a request or a mark takes any Int, and fails cleanly if it's bad.
+2. **One kind of buffer is enough for a trim to look at every block,** where README.md's example has two. All the blocks had (4, 32, 4, 1), and every other one was marked to 24 and had 16 free bytes behind it. Allocating and freeing a fixed 28 took 0.3 ms among 100,000 blocks, and 3 ms among a million. That's within README.md's worst case, whose cost the owner has accepted.
