@@ -120,6 +120,24 @@ test "an empty region can become a huge one, and then empty again" {
   expect heap.allocate(Request.fixed(1)) fails NoRoom { minimum: 1 }
 }
 
+// A heap of 1,000, filled by one block that would like 2,000 and is marked to 150.
+fn one_hungry_block() -> (ElasticHeap, Handle) {
+  var heap = ElasticHeap.new(1000, id: 1)
+  handle = heap.allocate(terms(100, 2000, 100, 1)).handle
+  heap.mark_in_use(handle, 150)
+  (heap, handle)
+}
+
+test "a budget that's out of range is refused, and changes nothing" {
+  var (heap, handle) = one_hungry_block()
+  budget = each(-1, Int.min_value(), (1 << 56) + 1, Int.max_value())
+  expect heap.resize(budget) fails _
+  expect heap.capacity == 1000
+  expect heap.get(handle) == Extent { offset: 0, size: 1000, in_use: 150 }
+  expect heap.request_of(handle) == terms(100, 2000, 100, 1)
+  expect heap.resize(1350) == [Resize { handle, old_size: 1000, new_size: 1300 }]
+}
+
 // If each call looked at every block, this would be far over a test's limits.
 test "a resize is quick in a large heap, whether it grows, shrinks or is refused" {
   count = 100_000
