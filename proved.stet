@@ -1,9 +1,11 @@
 // Laws about several blocks, calls or heaps. They use only what a program that imports the package
-// can see. This file has no `pub module` line, so it's only here for its proofs.
+// can see, apart from the name of its one panic. This file has no `pub module` line, so it's only
+// here for its proofs.
 
 import ./elastic {
   Allocation, ElasticHeap, Handle, NewTerms, Outcome, Request, Resize, twins_draft_alike,
 }
+import ./internal/ring { out_of_serials }
 
 pub proof fn no_byte_is_in_two_blocks(heap: ElasticHeap, a: Handle, b: Handle) {
   claim if a != b and heap.get(a) is some(first) and heap.get(b) is some(second) {
@@ -16,7 +18,30 @@ pub type Call =
   | free(Handle)
   | mark_in_use(Handle, Int)
   | change_terms(List<NewTerms>, Request?)
-  | resize(Size)
+  | resize(Int)
+
+// No number that I give to a heap stops my program, in any call. A call's own `never panics` can't
+// say that, since a number that doesn't fit a parameter's type panics in the caller.
+pub fn no_number_stops_my_program(edit heap: ElasticHeap, call: Call) {
+  claim never panics except [out_of_serials, "deep recursion"]
+
+  match call {
+    :allocate(request) => _ = heap.allocate(request) catch _ { return }
+    :free(handle) => _ = heap.free(handle) catch _ { return }
+    :mark_in_use(handle, bytes) => heap.mark_in_use(handle, bytes) catch _ { return }
+    :change_terms(entries, newcomer) => _ = heap.change_terms(entries, newcomer) catch _ { return }
+    :resize(capacity) => _ = heap.resize(capacity) catch _ { return }
+  }
+}
+
+// Whatever my budget is, either the region has just that size afterward, or nothing has changed.
+pub fn a_budget_is_met_or_changes_nothing(edit heap: ElasticHeap, budget: Int) -> Bool {
+  claim never panics
+  claim if result { heap.capacity == budget } else { identical(heap, old heap) }
+
+  _ = heap.resize(budget) catch _ { return false }
+  true
+}
 
 // Whatever other owners do, and whether or not it's refused, my handle names my block. It's where
 // it was, with its minimum and all the bytes that I marked.
