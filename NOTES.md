@@ -18,7 +18,7 @@ None.
 12. New terms never move my block or cost me a marked byte.
 13. I'm told just once if a change of terms changed my block's size, and not at all if it didn't.
 14. Resizing the region never moves my block or takes a byte from it.
-15. A refused resize changes nothing.
+15. No number that I give to a resize stops my program, and a refused resize changes nothing.
 
 ## Other rules
 - A preferred size that falls between two steps is rounded down.
@@ -33,6 +33,6 @@ None.
 - A change of terms reports listed blocks in the list's order, and then any other that was trimmed.
 - The first bad entry refuses a change of terms, for the first of these that applies: an unknown handle, a repeated handle, a bad request, a minimum over the room, a size under the mark. The newcomer is looked at only if every entry is good.
 - A larger region gives the last block room, so by rules 6 and 7 it grows at once, and `resize` reports that. A newcomer gets only what it leaves, or has to trim.
-- A resize is refused if any block has a byte beyond the new end, even one that isn't marked and could be trimmed. The failure gives the last block's end.
+- A resize to a number in range is refused if any block has a byte beyond the new end, even one that isn't marked and could be trimmed. The failure gives the last block's end.
 - A trim keeps the exact least loss, even where that means looking at every block.
 - Among equal losses the heap may trim any, but the same calls always give the same answers. A call whose newcomer is refused for lack of room counts as one of those calls, since it can change how a later tie falls, between equal losses or between holes of the same size.

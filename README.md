@@ -33,12 +33,12 @@ fn main() {
 
 | Call | What it does | Fails with |
 |-|-|-|
-| `ElasticHeap.new(capacity, id)` | Makes a heap for a region of that many bytes. The id is any Int. You can read them back as `heap.capacity` and `heap.id`. | |
+| `ElasticHeap.new(capacity, id)` | Makes a heap for a region of that many bytes, from 0 to 2^56. Any other capacity panics. The id is any Int. You can read them back as `heap.capacity` and `heap.id`. | |
 | `allocate(request)` | Returns the new block's `handle`, `offset` and `size`, and the `changes` that made room for it. | `NoRoom`, `BadRequest` |
 | `free(handle)` | Frees a block, and returns the changes of size that follow. | `UnknownBlock` |
 | `mark_in_use(handle, bytes)` | Protects the block's first `bytes` bytes from trims. It replaces the last mark, so 0 clears it. | `UnknownBlock`, `OutsideBlock` |
 | `change_terms(entries, newcomer)` | Gives each listed block a new request, and then allocates the newcomer, which is optional. Returns the `newcomer`'s `handle`, `offset` and `size`, and the `changes`. | `BadEntry`, or for the newcomer `NoRoom`, `BadRequest` |
-| `resize(capacity)` | Moves the region's end, and returns the changes of size that follow. The capacity is any that `new` takes. | `BlockPastEnd` |
+| `resize(capacity)` | Moves the region's end, and returns the changes of size that follow. It takes any Int, and refuses one that isn't from 0 to 2^56. | `BadCapacity`, `BlockPastEnd` |
 | `get(handle)` | Returns the block's `offset`, `size` and `in_use` as they are now, or none if it's been freed or is another heap's. | |
 | `request_of(handle)` | Returns the block's present terms as a Request, with the preferred size rounded down, or none if it's been freed or is another heap's. | |
 | `has(handle)` | Says whether the block is still allocated in this heap. | |
@@ -116,7 +116,7 @@ fn main() {
 Call `resize` whenever the budget changes. The region still starts at 0, the heap keeps its id, and every block keeps its handle, offset, mark and terms.
 
 ```stet
-import media/elastic { ElasticHeap, NewTerms, Request, Resize }
+import media/elastic { BadCapacity, BlockPastEnd, ElasticHeap, NewTerms, Request, Resize }
 
 const mib = 1 << 20
 
@@ -126,9 +126,15 @@ fn tell_owners(changes: [Resize]) {
   }
 }
 
-// Gets as near to the budget as the blocks allow.
-fn follow_budget(edit heap: ElasticHeap, budget: Size) {
-  changes = heap.resize(budget) catch refusal { heap.resize(refusal.smallest_capacity) }
+// Gets as near to the budget as the blocks allow. One that's out of range changes nothing.
+fn follow_budget(edit heap: ElasticHeap, budget: Int) {
+  changes = heap.resize(budget) catch refusal {
+    match refusal {
+      BadCapacity(_) => []
+      BlockPastEnd { smallest_capacity } => heap.resize(smallest_capacity)
+    }
+  }
+
   tell_owners(changes)
   Console.print("the region has {heap.capacity / mib} MiB")
 }
@@ -143,19 +149,26 @@ fn main() {
   budget = 32 * mib
   follow_budget(edit heap, budget)  // The region has 56 MiB.
 
-  lean = Request { ..usual, preferred: budget - read_ahead.offset }
-  outcome = heap.change_terms([NewTerms { handle: read_ahead.handle, request: lean }])
-  tell_owners(outcome.changes)  // 56 to 32
-  follow_budget(edit heap, budget)  // The region has 32 MiB.
+  if 0 <= budget < heap.capacity {
+    // It needs a whole step past its minimum to keep the bytes that it has marked.
+    lean = Request { ..usual, preferred: max(budget - read_ahead.offset, 12 * mib) }
+    outcome = heap.change_terms([NewTerms { handle: read_ahead.handle, request: lean }])
+    tell_owners(outcome.changes)  // 56 to 32
+    follow_budget(edit heap, budget)  // The region has 32 MiB.
 
-  // It has no room to grow now, so it can have its usual terms back, ready for a larger budget.
-  _ = heap.change_terms([NewTerms { handle: read_ahead.handle, request: usual }])
+    // It has no room to grow now, so it can have its usual terms back, ready for a larger budget.
+    _ = heap.change_terms([NewTerms { handle: read_ahead.handle, request: usual }])
+  }
 
   // The player comes to the front.
   follow_budget(edit heap, 96 * mib)  // 32 to 56, and the region has 96 MiB.
+
+  // The system reports "no limit".
+  follow_budget(edit heap, -1)  // The region still has 96 MiB.
 }
 ```
 
+- **A budget below 0 or above 2^56** is refused with a `BadCapacity`, whose `capacity` is the number that you gave, and nothing changes. That comes first if a block is in the way too. If you haven't checked your first budget, make a heap of 0 and resize it, since `new` would panic.
 - **To grow,** get the memory first, and then resize. The added bytes join any free bytes at the end. If the last block wants more steps, it takes them at once, so pass the changes on. To keep the bytes for a newcomer, first lower that block's preferred size.
 - **To shrink,** resize first, and then hand back only what's past `heap.capacity`. Only free bytes at the end can be given up, and nobody is trimmed. If a block has a byte beyond the new end, nothing changes, and `BlockPastEnd` gives the `smallest_capacity` that would be accepted just now.
 - **To go lower than that,** use `get` to find your blocks that end past the budget, and free them or give them smaller terms. The block before a freed one may grow into its room, and so be in the way in its turn. Lower its preferred size too.
@@ -204,7 +217,9 @@ These hold for every heap, of any size, after any calls. The claims are on the c
 
 **A resize**
 - Every block keeps its handle, offset, mark and terms, and every byte that it had. Those bytes are all still in the region.
-- It's refused exactly when a block has a byte beyond the new end. Then nothing at all changes, and the failure gives the smallest capacity that would be accepted.
+- No number makes it panic, and after a refusal nothing at all has changed.
+- It fails with `BadCapacity` exactly when the number is below 0 or above 2^56, and the failure gives that number.
+- Any other number is refused exactly when a block has a byte beyond the new end, and the failure gives the smallest capacity that would be accepted.
 - Otherwise the capacity is the new one, and all that's proved of later calls goes by it.
 - No block changes size unless the region gets larger. If one grows, its owner is told exactly once.
 
@@ -215,7 +230,7 @@ These hold for every heap, of any size, after any calls. The claims are on the c
 
 **Every call**
 - A call that fails changes no block.
-- A call ends, and doesn't panic unless the heap has run out of handles for new blocks. That's the one call of `panic` that `stet add` reports.
+- A call on a heap ends, and whatever numbers it's given, it doesn't panic unless the heap has run out of handles for new blocks. That's the one call of `panic` that `stet add` reports.
 
 ### Where the proofs stop
 - They're about offsets and sizes. It's up to you to pass each change on to its owner, to mark bytes before you write them, and to stay inside your block.

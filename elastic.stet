@@ -47,6 +47,9 @@ pub data NoRoom { minimum: Int }
 pub data UnknownBlock {}
 pub data OutsideBlock { bytes: Int, size: Size }
 
+// No region can have the `capacity` that was asked for, whatever blocks there are.
+pub data BadCapacity { capacity: Int }
+
 // A block is in the way of a smaller region. `smallest_capacity` is where the last block ends.
 pub data BlockPastEnd { smallest_capacity: Size }
 
@@ -71,6 +74,10 @@ pub UnknownBlock is Shown {
 
 pub OutsideBlock is Shown {
   fn text(self) -> Text { "can't mark {@bytes} bytes in a block of {@size}" }
+}
+
+pub BadCapacity is Shown {
+  fn text(self) -> Text { "a region must have 0 to 2^56 bytes, not {@capacity}" }
 }
 
 pub BlockPastEnd is Shown {
@@ -373,14 +380,21 @@ pub fn ElasticHeap.change_terms(
 
 // Moves the region's end, and returns the growth of the last block, if that one can use the added
 // bytes. Only free bytes at the end can be given up, and nobody is trimmed for that.
-pub fn ElasticHeap.resize(edit self, capacity: Size) -> List<Resize> fails BlockPastEnd {
+pub fn ElasticHeap.resize(edit self, capacity: Int) -> List<Resize>
+    fails BadCapacity | BlockPastEnd {
   claim terminates
   claim never panics
 
-  // It's refused just if a block is in the way, and then gives the least that would be accepted.
-  claim succeeds == (old self).fits_in(capacity)
+  claim if fails { identical(self, old self) }
+
+  // A number that's out of range is refused as that, even if a block is in the way too.
+  claim (fails BadCapacity) == not 0 <= capacity <= 1 << 56
+  claim if fails BadCapacity(refusal) { refusal.capacity == capacity }
+
+  // Any other is refused just if a block is in the way, with the least that would be accepted.
+  claim succeeds == (0 <= capacity <= 1 << 56 and (old self).fits_in(capacity))
   claim if fails BlockPastEnd(refusal) {
-    identical(self, old self) and every other: Size {
+    every other: Size {
       (old self).fits_in(other) == (other >= refusal.smallest_capacity)
     }
   }
@@ -400,6 +414,8 @@ pub fn ElasticHeap.resize(edit self, capacity: Size) -> List<Resize> fails Block
   // Any growth is reported, and only a larger region causes it.
   claim if succeeds { @is_told_once(old self, result) }
   claim if succeeds and capacity <= old @capacity { result == [] }
+
+  if not 0 <= capacity <= Size.largest() { fail BadCapacity { capacity } }
 
   proof last_block_decides_the_fit(self)
   last = @ring.last()

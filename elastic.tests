@@ -193,7 +193,12 @@ fn World.changes_since(self, before: [Owner], listed: [Handle]) -> List<Resize> 
   changes.sorted_by(change => listed.find(change.handle) else listed.size)
 }
 
-fn World.resize(edit self, capacity: Size) {
+fn World.resize(edit self, capacity: Int) {
+  if capacity < 0 or capacity > 1 << 56 {
+    expect @heap.resize(capacity) fails BadCapacity { capacity: given } and given == capacity
+    return
+  }
+
   needed = @owners.map(owner => owner.offset + owner.size).max() else 0
   if capacity < needed {
     expect @heap.resize(capacity) fails BlockPastEnd { smallest_capacity }
@@ -258,6 +263,7 @@ type Step =
   | use_freed(u8)
   | change_terms(List<(u8, Wish)>, Wish?)
   | resize(u8)
+  | resize_to_any(Int)
 
 fn World.take_step(edit self, step: Step) {
   match step {
@@ -275,6 +281,7 @@ fn World.take_step(edit self, step: Step) {
       @change_terms(entries, newcomer.map(wish => wish.request()))
     }
     :resize(capacity) => @resize(capacity)
+    :resize_to_any(capacity) => @resize(capacity)
   }
 
   @expect_rules()

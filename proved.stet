@@ -115,7 +115,7 @@ pub fn a_newcomer_follows_the_new_terms(
 }
 
 // Whether or not a resize is refused, every byte that I had is still mine, and still in the region.
-pub fn a_resize_hands_back_no_byte_of_mine(edit heap: ElasticHeap, mine: Handle, capacity: Size) {
+pub fn a_resize_hands_back_no_byte_of_mine(edit heap: ElasticHeap, mine: Handle, capacity: Int) {
   claim every byte: Size {
     if (old heap).is_in_the_way(mine, byte, 1) {
       heap.is_in_the_way(mine, byte, 1) and byte < heap.capacity
@@ -275,7 +275,7 @@ pub fn twins_change_terms_alike(
 pub fn twins_resize_alike(
   edit a: ElasticHeap,
   edit b: ElasticHeap,
-  capacity: Size,
+  capacity: Int,
 ) -> ProofOnly<Bool> {
   proved require a.is_twin_of(b)
   claim result and a.is_twin_of(b)

@@ -1,7 +1,8 @@
 // Moving the region's end, to follow a budget.
 
 import elastic {
-  BadEntry, BlockPastEnd, ElasticHeap, Extent, Handle, NewTerms, NoRoom, Request, Resize,
+  BadCapacity, BadEntry, BlockPastEnd, ElasticHeap, Extent, Handle, NewTerms, NoRoom, Request,
+  Resize,
 }
 
 fn terms(minimum: Int, preferred: Int, step: Int, value: Int) -> Request {
@@ -131,11 +132,32 @@ fn one_hungry_block() -> (ElasticHeap, Handle) {
 test "a budget that's out of range is refused, and changes nothing" {
   var (heap, handle) = one_hungry_block()
   budget = each(-1, Int.min_value(), (1 << 56) + 1, Int.max_value())
-  expect heap.resize(budget) fails _
+  expect heap.resize(budget) fails BadCapacity { capacity } and capacity == budget
   expect heap.capacity == 1000
   expect heap.get(handle) == Extent { offset: 0, size: 1000, in_use: 150 }
   expect heap.request_of(handle) == terms(100, 2000, 100, 1)
   expect heap.resize(1350) == [Resize { handle, old_size: 1000, new_size: 1300 }]
+}
+
+test "the largest budget is accepted, and all of it can be used" {
+  var (heap, handle) = one_hungry_block()
+  expect heap.resize(1 << 56) == [Resize { handle, old_size: 1000, new_size: 2000 }]
+  placed = heap.allocate(Request.fixed((1 << 56) - 2000))
+  expect placed.offset == 2000 and placed.changes == []
+}
+
+test "a budget that's in range but too small is refused for the block in its way" {
+  var (heap, _) = one_hungry_block()
+  expect heap.resize(each(0, 999)) fails BlockPastEnd { smallest_capacity: 1000 }
+}
+
+test "a player with an unchecked budget can start from a heap of 0" {
+  var heap = ElasticHeap.new(0, id: 1)
+  expect heap.resize(-1) fails BadCapacity(refusal)
+    and "{refusal}" == "a region must have 0 to 2^56 bytes, not -1"
+  expect heap.resize(0) == []
+  expect heap.resize(500) == []
+  expect heap.allocate(Request.fixed(500)).offset == 0
 }
 
 // If each call looked at every block, this would be far over a test's limits.
