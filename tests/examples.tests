@@ -48,6 +48,19 @@ test "a freed block's handle doesn't name the block that replaces it" {
   expect heap.get(stale) is none and heap.get(fresh) is not none
 }
 
+test "a heap is still giving out new handles after millions of blocks" {
+  var heap = ElasticHeap.new(100, id: 1), first: Handle? = none
+  for _ in 0..8_400_000 {
+    placed = heap.allocate(Request.fixed(8))
+    expect placed.offset == 0
+    first = first else placed.handle
+    _ = heap.free(placed.handle)
+  }
+
+  expect heap.allocate(Request.fixed(8)).offset == 0
+  expect first is some(handle) and heap.get(handle) is none
+}
+
 test "a request that's too large or makes no sense is refused" {
   var heap = ElasticHeap.new(each(0, 10), id: 1)
   expect heap.allocate(Request.fixed(11)) fails NoRoom { minimum: 11 }
