@@ -19,6 +19,7 @@ None.
 13. I'm told just once if a change of terms changed my block's size, and not at all if it didn't.
 14. Resizing the region never moves my block or takes a byte from it.
 15. No number that I give to a resize stops my program, and a refused resize changes nothing.
+16. My heap doesn't run out of handles until it has made 2^63 - 1 blocks.
 
 ## Other rules
 - A preferred size that falls between two steps is rounded down.

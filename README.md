@@ -228,6 +228,11 @@ These hold for every heap, of any size, after any calls. The claims are on the c
 - A handle that one of them gave out, for a new block or in a list of changes, names no block in the other, and so equals none of the other's handles. Passing it to the other's `free` or `mark_in_use` fails with `UnknownBlock`, and changes nothing. A list of new terms that has it is refused, and changes nothing.
 - The id has no effect on any offset, size or trim. Two new heaps of the same capacity that are given the same calls, each with its own handles, make the same choices, even among equal losses.
 
+**Running out of handles**
+- A new heap has 2^63 - 1 handles to give out, which would last 29,000 years at ten million a second.
+- Each new block uses up exactly one, whether it comes from `allocate` or with a change of terms. Nothing else does, not even a newcomer that's refused.
+- The heap doesn't run out while it has one left.
+
 **Every call**
 - A call that fails changes no block.
 - A call on a heap ends, and whatever numbers it's given, it doesn't panic unless the heap has run out of handles for new blocks. That's the one call of `panic` that `stet add` reports.
@@ -235,7 +240,6 @@ These hold for every heap, of any size, after any calls. The claims are on the c
 ### Where the proofs stop
 - They're about offsets and sizes. It's up to you to pass each change on to its owner, to mark bytes before you write them, and to stay inside your block.
 - A handle from another heap with the same id breaks none of these rules, but it may name somebody else's block.
-- They don't say how soon a heap runs out of handles, and no test does. The code counts up by one, so it's at the 2^63rd allocation, which would take 29,000 years at ten million a second.
 - They assume the claims of Stet's std and bitset, and that there's memory for the heap's own records and stack for a search that's under 60 calls deep. That includes memory for a list of new terms, which can name up to 2^32 - 1 blocks.
 - They say nothing of speed or memory use, or of the demo and the benchmark.
 
@@ -247,4 +251,4 @@ These hold for every heap, of any size, after any calls. The claims are on the c
 - Whether `change_terms` fails with `NoRoom` or `BadRequest` when it refuses a newcomer.
 - Which `BadRequest` a bad request gets, which reason a bad entry gets, the sizes in any failure but `BlockPastEnd`, and every failure's message.
 
-The tests also run the heap beside a plain model that's written from the spec, and each index beside a plain search, in case a claim says the wrong thing.
+The tests also run the heap beside a plain model that's written from the spec, and each index beside a plain search, in case a claim says the wrong thing. One makes 8,400,000 blocks in a single heap, and beyond that the number of handles rests on the proof.

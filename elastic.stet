@@ -124,6 +124,10 @@ pub unique type ElasticHeap {
       if (old self).has_expired(gone) { @has_expired(gone) }
     }
   }
+  // Only a call that can make a block uses up a handle.
+  claim every method except [allocate, change_terms] {
+    @handles_left() == (old self).handles_left()
+  }
 
 // Makes a heap for a region of `capacity` bytes. Give each heap an id of its own, also when it
 // replaces another, since heaps with the same id can't tell their handles apart.
@@ -132,6 +136,7 @@ pub fn ElasticHeap.new(capacity: Size, id: Int) -> ElasticHeap {
   claim never panics
   claim result.capacity == capacity and result.id == id
   claim every handle: Handle { not result.has(handle) }
+  claim result.handles_left() == Int.max_value()
 
   // In bench/, an index of the tails starts to pay for its upkeep at about a thousand blocks.
   ElasticHeap.with_scan_limit(capacity, id, scan_limit: 1000)
@@ -150,6 +155,10 @@ pub fn ElasticHeap.allocate(edit self, wanted: Request) -> Allocation fails BadR
   // The one recursion is the search of tails, which is proved to be under 60 calls deep.
   claim terminates
   claim never panics except [out_of_serials, "deep recursion"]
+
+  // A new block uses up one handle, and the heap doesn't run out while it has any left.
+  claim @handles_left() == (old self).handles_left() - if succeeds { 1 } else { 0 }
+  claim before out_of_serials { (old self).handles_left() == 0 }
 
   claim (fails BadRequest) == not wanted.is_valid()
   claim if fails { identical(@ring, old @ring) }
@@ -303,6 +312,11 @@ pub fn ElasticHeap.change_terms(
 ) -> Outcome fails BadEntry | BadRequest | NoRoom {
   claim terminates
   claim never panics except [out_of_serials, "deep recursion"]
+
+  // Only a newcomer needs a handle, and it uses one up only if it's placed.
+  claim @handles_left()
+    == (old self).handles_left() - if succeeds and newcomer is not none { 1 } else { 0 }
+  claim before out_of_serials { newcomer is not none and (old self).handles_left() == 0 }
 
   // A refusal leaves every block's size, mark and terms as they were, and adds no block.
   claim if fails { identical(@ring, old @ring) }
@@ -629,6 +643,9 @@ pub proof fn room_ends_with_the_free_bytes(heap: ElasticHeap, handle: Handle) {
 pub spec fn ElasticHeap.has_expired(self, handle: Handle) -> Bool {
   not @has(handle) and handle.serial <= @ring.last_serial
 }
+
+// How many more blocks the heap can make in its life.
+pub spec fn ElasticHeap.handles_left(self) -> Int { Int.max_value() - @ring.last_serial }
 
 // Says that a block has some of the `size` bytes at `start`.
 pub spec fn ElasticHeap.is_in_the_way(self, handle: Handle, start: Int, size: Int) -> Bool {

@@ -145,6 +145,31 @@ pub fn a_freed_handle_stays_dead(edit heap: ElasticHeap, gone: Handle, calls: [C
   }
 }
 
+// Whatever calls I make, and however many, my heap doesn't run out of handles until it has given me
+// 2^63 - 1 blocks, by my own count.
+pub fn no_heap_runs_out_of_handles_early(capacity: Size, id: Int, next_call: fn() -> Call) {
+  claim out_of_serials never called except [next_call]
+
+  var heap = ElasticHeap.new(capacity, id), blocks = 0
+  while blocks < Int.max_value() {
+    invariant heap.handles_left() == Int.max_value() - blocks
+
+    match next_call() {
+      :allocate(request) => {
+        _ = heap.allocate(request) catch _ { continue }
+        blocks += 1
+      }
+      :free(handle) => _ = heap.free(handle) catch _ { continue }
+      :mark_in_use(handle, bytes) => heap.mark_in_use(handle, bytes) catch _ { continue }
+      :change_terms(entries, newcomer) => {
+        outcome = heap.change_terms(entries, newcomer) catch _ { continue }
+        if outcome.newcomer is not none { blocks += 1 }
+      }
+      :resize(budget) => _ = heap.resize(budget) catch _ { continue }
+    }
+  }
+}
+
 // A heap has each handle as it gives it out, in a list of changes too, and its id never changes.
 // `other` can be that heap as it was then, so this covers a handle whose block or heap is gone.
 pub proof fn no_handle_is_in_two_heaps(heap: ElasticHeap, other: ElasticHeap, theirs: Handle) {
