@@ -251,4 +251,4 @@ These hold for every heap, of any size, after any calls. The claims are on the c
 - Whether `change_terms` fails with `NoRoom` or `BadRequest` when it refuses a newcomer.
 - Which `BadRequest` a bad request gets, which reason a bad entry gets, the sizes in any failure but `BlockPastEnd`, and every failure's message.
 
-The tests also run the heap beside a plain model that's written from the spec, and each index beside a plain search, in case a claim says the wrong thing. One makes 8,400,000 blocks in a single heap, and beyond that the number of handles rests on the proof.
+The tests also run the heap beside a plain model that's written from the spec, and each index beside a plain search, in case a claim says the wrong thing. One makes 8,400,000 blocks in a single heap, and beyond that the number of handles rests on the proof. slow/early_handles.sh, which you run by hand, checks that the proof fails for copies that run out early.
