@@ -59,7 +59,7 @@ fn measure(mix: Mix, pressure: Pressure, blocks: Size) -> Text {
 
 // The index of tails can skip a group only if a mix of its best traits would lose too much. Here
 // one kind has the cheaper steps and the other has the longer, so it can skip none.
-fn measure_worst_case(blocks: Size) -> Text {
+fn measure_full_search(blocks: Size) -> Text {
   kinds = [
     Request { minimum: 4096, preferred: 28_672, step: 4096, value: 3 },
     Request { minimum: 4096, preferred: 28_672, step: 6144, value: 5 },
@@ -68,12 +68,38 @@ fn measure_worst_case(blocks: Size) -> Text {
   var heap = ElasticHeap.new(blocks * 28_672, id: 1)
   for at in 0..blocks { _ = heap.allocate(kinds[at % 2]) }
 
-  // The first trim builds the index, so it isn't timed.
+  // The first trim builds the index, so it's left out of the average.
   (newcomer, trims) = (Request.fixed(6144), 200)
   _ = heap.free(heap.allocate(newcomer).handle)
   start = Clock.monotonic()
   for _ in 0..trims { _ = heap.free(heap.allocate(newcomer).handle) }
   "{(Clock.monotonic() - start).micros() * 1000 / trims} ns to trim and grow back"
+}
+
+// A trim has to bring the index of tails up to date, and an average hides that. The first trim here
+// finds every block new, and the others find every block changed.
+fn measure_single_trims(blocks: Size) -> Text {
+  var heap = ElasticHeap.new(blocks * 64, id: 1), rng = random.new(1)
+  request = Request { minimum: 8, preferred: 64, step: 8, value: 1 }
+  var handles = List.filled_by(blocks, _ => heap.allocate(request).handle)
+
+  first = microseconds_to_trim(edit heap)
+  for handle in handles { heap.mark_in_use(handle, 16) }
+  in_order = microseconds_to_trim(edit heap)
+
+  // The trim visits blocks in the order that they changed, so this one jumps about in memory.
+  rng.shuffle(edit handles)
+  for handle in handles { heap.mark_in_use(handle, 24) }
+  shuffled = microseconds_to_trim(edit heap)
+  "{first} us at first, {in_order} us after marks in order, {shuffled} us after shuffled marks"
+}
+
+fn microseconds_to_trim(edit heap: ElasticHeap) -> Int {
+  start = Clock.monotonic()
+  placed = heap.allocate(Request.fixed(8))
+  elapsed = Clock.monotonic() - start
+  if placed.changes.is_empty() { panic("the heap is full, so somebody must be trimmed") }
+  elapsed.micros()
 }
 
 // Each block is listed once, in a random order, and gives up half of its bytes.
@@ -117,7 +143,8 @@ fn main() -> u8 {
         }
       }
 
-      Console.print("{blocks} blocks, worst case: {measure_worst_case(blocks)}")
+      Console.print("{blocks} blocks, average full search: {measure_full_search(blocks)}")
+      Console.print("{blocks} blocks, single trims: {measure_single_trims(blocks)}")
       for size in [1, blocks] {
         Console.print("{blocks} blocks, new terms for {size}: {measure_new_terms(blocks, size)}")
       }
