@@ -174,15 +174,27 @@ fn main() {
 - **To go lower than that,** use `get` to find your blocks that end past the budget, and free them or give them smaller terms. The block before a freed one may grow into its room, and so be in the way in its turn. Lower its preferred size too.
 
 ## Speed
-bench/main.stet times a round of `free`, `allocate` and `mark_in_use`, and takes numbers of blocks as its arguments. On one machine, across its mixes of requests:
+bench/main.stet times a round of `free`, `allocate` and `mark_in_use`, and takes numbers of blocks as its arguments. These are averages on one machine, across its mixes of requests:
 
-| Blocks | With room to spare | Short of room | A trim, at worst |
+| Blocks | With room to spare | Short of room | A trim that looks at every block |
 |-:|-:|-:|-:|
 | 8 | 0.1 µs | 0.1 to 0.2 µs | 0.1 µs |
 | 1,000 | 0.2 to 0.3 µs | 0.4 to 0.7 µs | 6 µs |
 | 1,000,000 | 0.7 to 0.9 µs | 1.5 to 9 µs | 9,000 µs |
 
-Those are averages. In the last column every trim looks at every block, and two ordinary kinds of buffer are enough to cause that: their tails and steps are within a factor of two, and one has the cheaper steps while the other has the longer steps or the longer tail.
+One kind of buffer, with differing marks and holes, is enough for every trim to look at every block. So are two ordinary kinds, as in the last column: their tails and steps are within a factor of two, and one has the cheaper steps while the other has the longer steps or the longer tail.
+
+**A single trim can take far longer than any of those averages.** Once a heap has had 1,000 blocks at a time, it keeps an index of their tails. It brings that up to date only when no hole fits a newcomer, even one that it then refuses. So its first trim from then on pays for every block, and a later one pays for each block that has been added, freed, marked or otherwise changed since the last.
+
+The benchmark fills a heap with blocks of minimum 8, preferred size 64, step 8 and value 1, and times single trims for a fixed 8. These are the ranges seen so far, there and in other programs that make the same calls:
+
+| Blocks | The first trim | The next after marking every block, in order | The same, in a random order |
+|-:|-:|-:|-:|
+| 8 | up to 5 µs | up to 1 µs | up to 1 µs |
+| 1,000 | 15 to 35 µs | 14 to 16 µs | 25 µs |
+| 1,000,000 | 19,000 to 90,000 µs | 16,000 to 19,000 µs | 230,000 to 240,000 µs |
+
+None of these figures is a limit, and the same trim may also have to look at every block. If you plan frames by them, run the benchmark on your own machine.
 
 `change_terms` takes about 0.1 µs for each entry, or 0.6 µs in a heap of a million blocks, whether the list is short or long. A newcomer adds what `allocate` would take.
 
