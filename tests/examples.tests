@@ -1,14 +1,11 @@
 import elastic { ElasticHeap, Extent, Handle, NoRoom, OutsideBlock, Request, Resize, UnknownBlock }
 import random
-
-fn stretchy(minimum: Int, preferred: Int, step: Int, value: Int = 1) -> Request {
-  Request { minimum, preferred, step, value }
-}
+import ./helpers { terms }
 
 test "a block gets as many whole steps as there's room for" {
   var heap = ElasticHeap.new(100, id: 1)
-  first = heap.allocate(stretchy(10, 45, 10))
-  second = heap.allocate(stretchy(20, 500, 15))
+  first = heap.allocate(terms(10, 45, 10))
+  second = heap.allocate(terms(20, 500, 15))
   expect (first.offset, first.size) == (0, 40) and (second.offset, second.size) == (40, 50)
 }
 
@@ -16,8 +13,8 @@ test "a newcomer takes the tightest hole that gives it its largest size" {
   var heap = ElasticHeap.new(100, id: 1)
   blocks = [50, 1, 10, 1, 30, 8].map(size => heap.allocate(Request.fixed(size)).handle)
   for at in [0, 2, 4] { _ = heap.free(blocks[at]) }
-  expect heap.allocate(stretchy(5, 25, 5)).offset == 62
-  expect heap.allocate(stretchy(8, 500, 100)).offset == 51
+  expect heap.allocate(terms(5, 25, 5)).offset == 62
+  expect heap.allocate(terms(8, 500, 100)).offset == 51
 }
 
 test "a block grows into the room that its neighbor leaves" {
@@ -25,7 +22,7 @@ test "a block grows into the room that its neighbor leaves" {
   gone = heap.allocate(Request.fixed(30)).handle
   neighbor = heap.allocate(Request.fixed(70)).handle
   expect heap.free(gone) == []
-  cramped = heap.allocate(stretchy(10, 85, 10)).handle
+  cramped = heap.allocate(terms(10, 85, 10)).handle
   expect heap.free(neighbor) == [Resize { handle: cramped, old_size: 30, new_size: 80 }]
   expect heap.get(cramped) == Extent { offset: 0, size: 80, in_use: 0 }
 }
@@ -70,9 +67,9 @@ test "a request that's too large or makes no sense is refused" {
 
 test "the cheapest tail is trimmed for a newcomer, and grows back when it leaves" {
   var heap = ElasticHeap.new(100, id: 1)
-  _ = heap.allocate(stretchy(10, 50, 10, value: 9))
-  cheap = heap.allocate(stretchy(10, 50, 10, value: 2)).handle
-  newcomer = heap.allocate(stretchy(15, 90, 5, value: 100))
+  _ = heap.allocate(terms(10, 50, 10, value: 9))
+  cheap = heap.allocate(terms(10, 50, 10, value: 2)).handle
+  newcomer = heap.allocate(terms(15, 90, 5, value: 100))
   expect newcomer.changes == [Resize { handle: cheap, old_size: 50, new_size: 30 }]
   expect (newcomer.offset, newcomer.size) == (80, 20)
   expect heap.free(newcomer.handle) == [Resize { handle: cheap, old_size: 30, new_size: 50 }]
@@ -80,30 +77,30 @@ test "the cheapest tail is trimmed for a newcomer, and grows back when it leaves
 
 test "the loss is counted over all the steps that a trim takes" {
   var heap = ElasticHeap.new(82, id: 1)
-  fine = heap.allocate(stretchy(1, 41, 1, value: 1)).handle
-  coarse = heap.allocate(stretchy(1, 41, 40, value: 10)).handle
+  fine = heap.allocate(terms(1, 41, 1, value: 1)).handle
+  coarse = heap.allocate(terms(1, 41, 40, value: 10)).handle
   (need, trimmed) = each((9, fine), (11, coarse))
   expect heap.allocate(Request.fixed(need)).changes[0].handle == trimmed
 }
 
 test "a hole behind a tail makes it cheaper to trim" {
   var heap = ElasticHeap.new(89, id: 1)
-  _ = heap.allocate(stretchy(10, 40, 10, value: 2))
-  last = heap.allocate(stretchy(10, 40, 10, value: 3)).handle
+  _ = heap.allocate(terms(10, 40, 10, value: 2))
+  last = heap.allocate(terms(10, 40, 10, value: 3)).handle
   changes = heap.allocate(Request.fixed(19)).changes
   expect changes == [Resize { handle: last, old_size: 40, new_size: 30 }]
 }
 
 test "nobody is trimmed while a hole fits the minimum, however little a tail is worth" {
   var heap = ElasticHeap.new(100, id: 1)
-  _ = heap.allocate(stretchy(10, 90, 10, value: 0))
-  newcomer = heap.allocate(stretchy(10, 90, 10, value: 1000))
+  _ = heap.allocate(terms(10, 90, 10, value: 0))
+  newcomer = heap.allocate(terms(10, 90, 10, value: 1000))
   expect newcomer.changes == [] and newcomer.size == 10
 }
 
 test "tails that only add up to the minimum can't help, and aren't trimmed" {
   var heap = ElasticHeap.new(100, id: 1)
-  blocks = [50, 50].map(size => heap.allocate(stretchy(10, size, 10)).handle)
+  blocks = [50, 50].map(size => heap.allocate(terms(10, size, 10)).handle)
   expect heap.allocate(Request.fixed(41)) fails NoRoom { minimum: 41 }
   expect blocks.all(handle => heap.get(handle)?.size == 50)
 }
@@ -111,16 +108,16 @@ test "tails that only add up to the minimum can't help, and aren't trimmed" {
 test "losses are compared exactly in the largest region" {
   half = 1 << 55
   var heap = ElasticHeap.new(2 * half, id: 1)
-  _ = heap.allocate(stretchy(1, half, 1, value: Int.max_value()))
-  cheaper = heap.allocate(stretchy(1, Int.max_value(), 1, value: Int.max_value() - 1)).handle
+  _ = heap.allocate(terms(1, half, 1, value: Int.max_value()))
+  cheaper = heap.allocate(terms(1, Int.max_value(), 1, value: Int.max_value() - 1)).handle
   changes = heap.allocate(Request.fixed(half - 1)).changes
   expect changes == [Resize { handle: cheaper, old_size: half, new_size: 1 }]
 }
 
 test "bytes that are in use send the trim to a dearer tail" {
   var heap = ElasticHeap.new(100, id: 1)
-  dear = heap.allocate(stretchy(10, 50, 10, value: 9)).handle
-  cheap = heap.allocate(stretchy(10, 50, 10, value: 2)).handle
+  dear = heap.allocate(terms(10, 50, 10, value: 9)).handle
+  cheap = heap.allocate(terms(10, 50, 10, value: 2)).handle
   (marked, trimmed) = each((30, cheap), (31, dear))
   heap.mark_in_use(cheap, marked)
   expect heap.allocate(Request.fixed(20)).changes[0].handle == trimmed
@@ -128,7 +125,7 @@ test "bytes that are in use send the trim to a dearer tail" {
 
 test "a full block can be trimmed again once its mark is lowered" {
   var heap = ElasticHeap.new(50, id: 1)
-  full = heap.allocate(stretchy(10, 50, 10)).handle
+  full = heap.allocate(terms(10, 50, 10)).handle
   heap.mark_in_use(full, 50)
   expect heap.allocate(Request.fixed(1)) fails NoRoom { .. }
   heap.mark_in_use(full, 40)
@@ -137,7 +134,7 @@ test "a full block can be trimmed again once its mark is lowered" {
 
 test "an owner who missed a trim can't mark the bytes that it lost" {
   var heap = ElasticHeap.new(50, id: 1)
-  trimmed = heap.allocate(stretchy(10, 50, 10)).handle
+  trimmed = heap.allocate(terms(10, 50, 10)).handle
   _ = heap.allocate(Request.fixed(10))
   expect heap.mark_in_use(trimmed, 41) fails OutsideBlock { bytes: 41, size: 40 }
   expect heap.mark_in_use(trimmed, -1) fails OutsideBlock { bytes: -1, size: 40 }
@@ -148,7 +145,7 @@ test "thousands of tails are trimmed in order of value, and all grow back" {
   var heap = ElasticHeap.new(count * 16, id: 1), rng = random.new(1)
   var values = List.filled_by(count, value => value)
   rng.shuffle(edit values)
-  var owners = values.map(value => (value, heap.allocate(stretchy(8, 16, 8, value)).handle))
+  var owners = values.map(value => (value, heap.allocate(terms(8, 16, 8, value)).handle))
   owners.sort_by_int(((value, _)) => value)
 
   var newcomers = List<Handle>()
@@ -167,7 +164,7 @@ test "thousands of tails are trimmed in order of value, and all grow back" {
 test "offsets are aligned to whatever divides every minimum and step" {
   var heap = ElasticHeap.new(10_007, id: 1), rng = random.new(1), handles = List<Handle>()
   for _ in 0..500 {
-    request = stretchy(64 * rng.between(1, 5), rng.between(320, 2000), 64 * rng.between(1, 5))
+    request = terms(64 * rng.between(1, 5), rng.between(320, 2000), 64 * rng.between(1, 5))
     placed = heap.allocate(request) catch NoRoom(_) {
       _ = heap.free(handles.swap_remove(rng.below(handles.size)))
       continue
@@ -180,18 +177,18 @@ test "offsets are aligned to whatever divides every minimum and step" {
 
 test "a step that's larger than the region is never taken" {
   var heap = ElasticHeap.new(100, id: 1)
-  expect heap.allocate(stretchy(1, Int.max_value(), Int.max_value() - 1)).size == 1
+  expect heap.allocate(terms(1, Int.max_value(), Int.max_value() - 1)).size == 1
   expect heap.allocate(Request.fixed(100)) fails NoRoom { .. }
   expect heap.free(heap.allocate(Request.fixed(99)).handle) == []
 }
 
-type Count = Int where it >= 1
-data Wish { minimum: Count, preferred: Count, step: Count, value: Count }
+type Positive = Int where it >= 1
+data PositiveTerms { minimum: Positive, preferred: Positive, step: Positive, value: Positive }
 
-test "numbers of any size overflow nothing" (capacity: Size, wishes: List<Wish>) {
+test "numbers of any size overflow nothing" (capacity: Size, all_terms: List<PositiveTerms>) {
   var heap = ElasticHeap.new(capacity, id: 1), handles = List<Handle>()
-  for wish in wishes {
-    request = stretchy(wish.minimum, max(wish.minimum, wish.preferred), wish.step, wish.value)
+  for drawn in all_terms {
+    request = terms(drawn.minimum, max(drawn.minimum, drawn.preferred), drawn.step, drawn.value)
     handles.push((heap.allocate(request) catch NoRoom(_) { continue }).handle)
   }
 
@@ -201,11 +198,11 @@ test "numbers of any size overflow nothing" (capacity: Size, wishes: List<Wish>)
 
 test "a refusal says what was wrong" {
   (request, message) = each(
-    (stretchy(0, 5, 1), "a block's minimum must be at least one byte"),
-    (stretchy(5, 4, 1), "a block's preferred size can't be less than its minimum"),
-    (stretchy(1, 5, 0), "a block's step must be at least one byte"),
-    (stretchy(1, 5, 1, value: -1), "a step's value can't be negative"),
-    (stretchy(11, 20, 1), "there's no room for a block of 11 bytes"),
+    (terms(0, 5, 1), "a block's minimum must be at least one byte"),
+    (terms(5, 4, 1), "a block's preferred size can't be less than its minimum"),
+    (terms(1, 5, 0), "a block's step must be at least one byte"),
+    (terms(1, 5, 1, value: -1), "a step's value can't be negative"),
+    (terms(11, 20, 1), "there's no room for a block of 11 bytes"),
   )
 
   var heap = ElasticHeap.new(10, id: 1)
@@ -228,6 +225,6 @@ test "among equal losses, the same calls trim the same blocks" {
   count = each(10, 1500)
   var first = ElasticHeap.new(count * 16, id: 1), second = ElasticHeap.new(count * 16, id: 1)
   for _ in 0..2 * count {
-    expect first.allocate(stretchy(8, 16, 8)) == second.allocate(stretchy(8, 16, 8))
+    expect first.allocate(terms(8, 16, 8)) == second.allocate(terms(8, 16, 8))
   }
 }

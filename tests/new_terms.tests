@@ -4,10 +4,7 @@ import elastic {
   BadEntry, ElasticHeap, EntryFault, Extent, Handle, NewTerms, NoRoom, Outcome, Request, Resize,
 }
 import random
-
-fn terms(minimum: Int, preferred: Int, step: Int, value: Int) -> Request {
-  Request { minimum, preferred, step, value }
-}
+import ./helpers { terms }
 
 test "a block's terms read back rounded down, until it's freed" {
   var heap = ElasticHeap.new(200, id: 1), other = ElasticHeap.new(200, id: 2)
@@ -21,12 +18,12 @@ test "a block's terms read back rounded down, until it's freed" {
 
 fn give(handle: Handle, request: Request) -> NewTerms { NewTerms { handle, request } }
 
-fn resize(handle: Handle, old_size: Size, new_size: Size) -> Resize {
+fn size_change(handle: Handle, old_size: Size, new_size: Size) -> Resize {
   Resize { handle, old_size, new_size }
 }
 
 // A heap of 1,000, where A has 600 bytes and has marked 250, B has 300, and the last 100 are free.
-fn two_blocks(id: Int = 1) -> (ElasticHeap, Handle, Handle) {
+fn two_elastic_blocks(id: Int = 1) -> (ElasticHeap, Handle, Handle) {
   var heap = ElasticHeap.new(1000, id)
   a = heap.allocate(terms(100, 600, 100, 1)).handle
   b = heap.allocate(terms(200, 300, 100, 10)).handle
@@ -40,26 +37,26 @@ fn expect_untouched(edit heap: ElasticHeap, a: Handle, b: Handle) {
   expect heap.request_of(a) == terms(100, 600, 100, 1)
   expect heap.request_of(b) == terms(200, 300, 100, 10)
   placed = heap.allocate(Request.fixed(200))
-  expect placed.offset == 400 and placed.changes == [resize(a, 600, 400)]
+  expect placed.offset == 400 and placed.changes == [size_change(a, 600, 400)]
 }
 
 test "an empty list changes nothing" {
-  var (heap, a, b) = two_blocks()
+  var (heap, a, b) = two_elastic_blocks()
   expect heap.change_terms([]) == Outcome { newcomer: none, changes: [] }
   expect_untouched(edit heap, a, b)
 }
 
 test "blocks grow and shrink in the list's order, and what they give up is free at once" {
-  var (heap, a, b) = two_blocks()
+  var (heap, a, b) = two_elastic_blocks()
   outcome = heap.change_terms([give(b, terms(200, 900, 50, 10)), give(a, terms(100, 350, 100, 1))])
-  expect outcome.changes == [resize(b, 300, 400), resize(a, 600, 300)]
+  expect outcome.changes == [size_change(b, 300, 400), size_change(a, 600, 300)]
   expect heap.request_of(a) == terms(100, 300, 100, 1)
   placed = heap.allocate(Request.fixed(300))
   expect placed.offset == 300 and placed.changes == []
 }
 
 test "new terms can't cost a marked byte" {
-  var (heap, a, _) = two_blocks()
+  var (heap, a, _) = two_elastic_blocks()
   expect heap.change_terms([give(a, terms(100, 200, 100, 1))]) fails BadEntry {
     position: 0,
     reason: :size_under_mark(size: 200, mark: 250),
@@ -73,11 +70,11 @@ test "new terms can't cost a marked byte" {
   }
 
   heap.mark_in_use(a, 550)
-  expect heap.change_terms(off_step).changes == [resize(a, 600, 550)]
+  expect heap.change_terms(off_step).changes == [size_change(a, 600, 550)]
 }
 
 test "a new minimum has to fit in the block's room" {
-  var (heap, a, b) = two_blocks()
+  var (heap, a, b) = two_elastic_blocks()
   expect heap.change_terms([give(a, Request.fixed(601))]) fails BadEntry {
     position: 0,
     reason: :minimum_over_room(600),
@@ -88,20 +85,20 @@ test "a new minimum has to fit in the block's room" {
     reason: :minimum_over_room(400),
   }
 
-  expect heap.change_terms([give(b, Request.fixed(400))]).changes == [resize(b, 300, 400)]
+  expect heap.change_terms([give(b, Request.fixed(400))]).changes == [size_change(b, 300, 400)]
 }
 
 test "a higher value or minimum sends the next trim elsewhere" {
-  var (heap, a, b) = two_blocks()
+  var (heap, a, b) = two_elastic_blocks()
   request = each(terms(100, 600, 100, 50), terms(500, 600, 100, 1))
   expect heap.change_terms([give(a, request)]).changes == []
   placed = heap.allocate(Request.fixed(200))
-  expect placed.offset == 800 and placed.changes == [resize(b, 300, 200)]
+  expect placed.offset == 800 and placed.changes == [size_change(b, 300, 200)]
 }
 
 test "one bad entry refuses the whole list" {
-  var (heap, a, b) = two_blocks()
-  (_, _, foreign) = two_blocks(id: 2)
+  var (heap, a, b) = two_elastic_blocks()
+  (_, _, foreign) = two_elastic_blocks(id: 2)
   first = give(a, terms(100, 300, 100, 1))
   (second, expected) = each(
     (give(b, Request.fixed(401)), EntryFault.minimum_over_room(400)),
@@ -117,7 +114,7 @@ test "one bad entry refuses the whole list" {
 }
 
 test "a freed handle isn't a repeat of the block that has taken its place" {
-  var (heap, _, freed) = two_blocks()
+  var (heap, _, freed) = two_elastic_blocks()
   _ = heap.free(freed)
   fresh = heap.allocate(Request.fixed(10)).handle
   expect heap.change_terms(
@@ -133,16 +130,16 @@ test "thumbnails make way for the read-ahead, and grow back when it's gone" {
   outcome = heap.change_terms([give(thumbnails, terms(100, 200, 100, 1))], terms(200, 800, 100, 10))
   read_ahead = outcome.newcomer else panic("a newcomer was asked for")
   expect (read_ahead.offset, read_ahead.size) == (200, 800)
-  expect outcome.changes == [resize(thumbnails, 700, 200)]
+  expect outcome.changes == [size_change(thumbnails, 700, 200)]
   expect heap.get(thumbnails) == Extent { offset: 0, size: 200, in_use: 150 }
 
   expect heap.change_terms([give(thumbnails, terms(100, 700, 100, 1))]).changes == []
-  expect heap.free(read_ahead.handle) == [resize(thumbnails, 200, 700)]
+  expect heap.free(read_ahead.handle) == [size_change(thumbnails, 200, 700)]
   expect heap.request_of(read_ahead.handle) is none
 }
 
 test "a bad entry is reported before a bad newcomer" {
-  var (heap, a, b) = two_blocks()
+  var (heap, a, b) = two_elastic_blocks()
   entries = [give(a, terms(100, 300, 100, 1)), give(b, terms(200, 300, 0, 10))]
   expect heap.change_terms(entries, Request.fixed(0)) fails BadEntry {
     position: 1,
@@ -153,7 +150,7 @@ test "a bad entry is reported before a bad newcomer" {
 }
 
 test "a bad newcomer refuses the whole list" {
-  var (heap, a, b) = two_blocks()
+  var (heap, a, b) = two_elastic_blocks()
   expect heap.change_terms(
     [give(a, terms(100, 300, 100, 1))],
     Request.fixed(0),
@@ -162,7 +159,7 @@ test "a bad newcomer refuses the whole list" {
 }
 
 test "a newcomer that has no room refuses the whole list" {
-  var (heap, a, b) = two_blocks()
+  var (heap, a, b) = two_elastic_blocks()
   expect heap.change_terms([give(a, terms(100, 300, 100, 1))], Request.fixed(301)) fails NoRoom {
     minimum: 301,
   }
@@ -171,29 +168,29 @@ test "a newcomer that has no room refuses the whole list" {
 }
 
 test "a block that grows and is then trimmed is told only of the difference" {
-  var (heap, _, b) = two_blocks()
+  var (heap, _, b) = two_elastic_blocks()
   (need, offset) = each((100, 900), (200, 800))
   outcome = heap.change_terms([give(b, terms(100, 400, 100, 0))], Request.fixed(need))
   expect outcome.newcomer?.offset == offset
   if need == 100 {
     expect outcome.changes == []
   } else {
-    expect outcome.changes == [resize(b, 300, 200)]
+    expect outcome.changes == [size_change(b, 300, 200)]
   }
 }
 
 test "a trim of a block that isn't listed is reported last" {
-  var (heap, a, b) = two_blocks()
+  var (heap, a, b) = two_elastic_blocks()
   outcome = heap.change_terms([give(b, terms(200, 400, 100, 10))], Request.fixed(100))
   expect outcome.newcomer?.offset == 500
-  expect outcome.changes == [resize(b, 300, 400), resize(a, 600, 500)]
+  expect outcome.changes == [size_change(b, 300, 400), size_change(a, 600, 500)]
 }
 
 test "a listed block that only the newcomer resizes keeps its place in the changes" {
-  var (heap, a, b) = two_blocks()
+  var (heap, a, b) = two_elastic_blocks()
   entries = [give(a, terms(100, 600, 100, 2)), give(b, Request.fixed(400))]
   outcome = heap.change_terms(entries, Request.fixed(100))
-  expect outcome.changes == [resize(a, 600, 500), resize(b, 300, 400)]
+  expect outcome.changes == [size_change(a, 600, 500), size_change(b, 300, 400)]
 }
 
 test "a list can have 100,000 blocks" {
@@ -208,7 +205,7 @@ test "a list can have 100,000 blocks" {
 
   expect handles.all(handle => heap.get(handle)?.size == 16)
 
-  expect heap.change_terms(entries).changes == handles.map(handle => resize(handle, 16, 8))
+  expect heap.change_terms(entries).changes == handles.map(handle => size_change(handle, 16, 8))
   expect heap.allocate(Request.fixed(9)) fails NoRoom { minimum: 9 }
   expect heap.allocate(Request.fixed(8)).changes == []
 }
@@ -219,7 +216,8 @@ test "a short list is quick in a large heap" {
   var heap = ElasticHeap.new(count * 16, id: 1)
   handles = List.filled_by(count, _ => heap.allocate(terms(8, 16, 8, 1)).handle)
   for handle in handles {
-    expect heap.change_terms([give(handle, Request.fixed(8))]).changes == [resize(handle, 16, 8)]
+    expect heap.change_terms([give(handle, Request.fixed(8))]).changes
+      == [size_change(handle, 16, 8)]
   }
 }
 

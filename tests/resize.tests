@@ -4,13 +4,10 @@ import elastic {
   BadCapacity, BadEntry, BlockPastEnd, ElasticHeap, Extent, Handle, NewTerms, NoRoom, Request,
   Resize,
 }
-
-fn terms(minimum: Int, preferred: Int, step: Int, value: Int) -> Request {
-  Request { minimum, preferred, step, value }
-}
+import ./helpers { terms }
 
 // A heap of 1,000, with a fixed 600 at offset 0 and a fixed 300 at 600.
-fn two_blocks() -> (ElasticHeap, Handle, Handle) {
+fn two_fixed_blocks() -> (ElasticHeap, Handle, Handle) {
   var heap = ElasticHeap.new(1000, id: 7)
   first = heap.allocate(Request.fixed(600)).handle
   second = heap.allocate(Request.fixed(300)).handle
@@ -18,7 +15,7 @@ fn two_blocks() -> (ElasticHeap, Handle, Handle) {
 }
 
 test "added bytes join the free bytes at the end" {
-  var (heap, first, second) = two_blocks()
+  var (heap, first, second) = two_fixed_blocks()
   expect heap.allocate(Request.fixed(400)) fails NoRoom { minimum: 400 }
   expect heap.resize(1300) == []
   expect heap.capacity == 1300 and heap.id == 7
@@ -28,14 +25,14 @@ test "added bytes join the free bytes at the end" {
 }
 
 test "some of the free bytes at the end can be given up" {
-  var (heap, _, _) = two_blocks()
+  var (heap, _, _) = two_fixed_blocks()
   expect heap.resize(950) == []
   expect heap.allocate(Request.fixed(51)) fails NoRoom { minimum: 51 }
   expect heap.allocate(Request.fixed(50)).offset == 900
 }
 
 test "all of the free bytes at the end can be given up, and had back" {
-  var (heap, _, _) = two_blocks()
+  var (heap, _, _) = two_fixed_blocks()
   expect heap.resize(900) == []
   expect heap.allocate(Request.fixed(1)) fails NoRoom { minimum: 1 }
   expect heap.resize(1000) == []
@@ -43,26 +40,26 @@ test "all of the free bytes at the end can be given up, and had back" {
 }
 
 test "a resize to the same capacity succeeds" {
-  var (heap, _, _) = two_blocks()
+  var (heap, _, _) = two_fixed_blocks()
   expect heap.resize(1000) == []
   expect heap.allocate(Request.fixed(100)).offset == 900
 }
 
 test "a resize that would cut a block is refused, and changes nothing" {
-  var (heap, _, _) = two_blocks()
+  var (heap, _, _) = two_fixed_blocks()
   expect heap.resize(each(899, 0)) fails BlockPastEnd { smallest_capacity: 900 }
   expect heap.capacity == 1000
   expect heap.allocate(Request.fixed(100)).offset == 900
 }
 
 test "free bytes before the last block can't be given up" {
-  var (heap, first, _) = two_blocks()
+  var (heap, first, _) = two_fixed_blocks()
   _ = heap.free(first)
   expect heap.resize(899) fails BlockPastEnd { smallest_capacity: 900 }
 }
 
 test "once the last block is freed, the region can end with the one before it" {
-  var (heap, _, second) = two_blocks()
+  var (heap, _, second) = two_fixed_blocks()
   _ = heap.free(second)
   expect heap.resize(599) fails BlockPastEnd { smallest_capacity: 600 }
   expect heap.resize(600) == []
@@ -172,7 +169,7 @@ test "a resize is quick in a large heap, whether it grows, shrinks or is refused
     expect heap.allocate(Request.fixed(8)).offset == old_end
   }
 
-  expect heap.capacity == 1_599_992 + 8
+  expect heap.capacity == 1_600_000
   for _ in 0..count {
     expect heap.resize(1_600_008) == []
     expect heap.resize(1_600_000) == []
