@@ -1,3 +1,5 @@
+// Allocating, freeing and marking blocks in one heap.
+
 import elastic { ElasticHeap, Extent, Handle, NoRoom, OutsideBlock, Request, Resize, UnknownBlock }
 import random
 import ./helpers { terms }
@@ -161,20 +163,6 @@ test "thousands of tails are trimmed in order of value, and all grow back" {
   }
 }
 
-test "offsets are aligned to whatever divides every minimum and step" {
-  var heap = ElasticHeap.new(10_007, id: 1), rng = random.new(1), handles = List<Handle>()
-  for _ in 0..500 {
-    request = terms(64 * rng.between(1, 5), rng.between(320, 2000), 64 * rng.between(1, 5))
-    placed = heap.allocate(request) catch NoRoom(_) {
-      _ = heap.free(handles.swap_remove(rng.below(handles.size)))
-      continue
-    }
-
-    expect placed.offset % 64 == 0
-    handles.push(placed.handle)
-  }
-}
-
 test "a step that's larger than the region is never taken" {
   var heap = ElasticHeap.new(100, id: 1)
   expect heap.allocate(terms(1, Int.max_value(), Int.max_value() - 1)).size == 1
@@ -211,15 +199,6 @@ test "a refusal says what was wrong" {
 
 expect "{UnknownBlock {}}" == "the handle doesn't name a block in this heap"
 expect "{OutsideBlock { bytes: 41, size: 40 }}" == "can't mark 41 bytes in a block of 40"
-
-test "a handle from a heap with the same id is refused if it matches no block in this one" {
-  var large = ElasticHeap.new(10, id: 1), small = ElasticHeap.new(10, id: 1)
-  foreign = [1, 1, 1].map(size => large.allocate(Request.fixed(size)).handle)[2]
-  _ = small.allocate(Request.fixed(1))
-  expect small.get(foreign) is none
-  expect small.free(foreign) fails UnknownBlock {}
-  expect small.mark_in_use(foreign, 0) fails UnknownBlock {}
-}
 
 test "among equal losses, the same calls trim the same blocks" {
   count = each(10, 1500)

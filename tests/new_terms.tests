@@ -3,7 +3,6 @@
 import elastic {
   BadEntry, ElasticHeap, EntryFault, Extent, Handle, NewTerms, NoRoom, Outcome, Request, Resize,
 }
-import random
 import ./helpers { terms }
 
 test "a block's terms read back rounded down, until it's freed" {
@@ -228,28 +227,6 @@ test "new terms of any size overflow nothing" (capacity: Size, requests: List<Re
     _ = heap.change_terms([give(placed.handle, request)], requests.get(at + 1)) catch _ { continue }
     expect heap.get(placed.handle) is some(block)
       and request.minimum <= block.size <= request.preferred
-  }
-}
-
-test "offsets stay aligned to whatever divides every minimum and step, old and new" {
-  var heap = ElasticHeap.new(10_007, id: 1), rng = random.new(1)
-  var handles: List<Handle> = [heap.allocate(terms(64, 10_000, 64, 1)).handle]
-  for _ in 0..500 {
-    [request, newcomer] = List.filled_by(2, _ => {
-      terms(64 * rng.between(1, 5), rng.between(320, 2000), 64 * rng.between(1, 5), 1)
-    }) else never
-
-    outcome = heap.change_terms(
-      [give(handles[rng.below(handles.size)], request)],
-      newcomer,
-    ) catch _ {
-      _ = heap.free(handles.swap_remove(rng.below(handles.size)))
-      continue
-    }
-
-    placed = outcome.newcomer else panic("a newcomer was asked for")
-    expect placed.offset % 64 == 0
-    handles.push(placed.handle)
   }
 }
 

@@ -75,3 +75,12 @@ test "a heap gives back any id, and is told apart by it" {
     for owner, handle in handles { expect heap.has(handle) == (owner == at) }
   }
 }
+
+test "a handle from a heap with the same id is refused if it matches no block in this one" {
+  var large = ElasticHeap.new(10, id: 1), small = ElasticHeap.new(10, id: 1)
+  foreign = [1, 1, 1].map(size => large.allocate(Request.fixed(size)).handle)[2]
+  _ = small.allocate(Request.fixed(1))
+  expect small.get(foreign) is none
+  expect small.free(foreign) fails UnknownBlock {}
+  expect small.mark_in_use(foreign, 0) fails UnknownBlock {}
+}
