@@ -177,10 +177,11 @@ fn World.change_terms(edit self, entries: [NewTerms], newcomer: Request? = none)
     @admit(request, Allocation { handle, offset, size, changes: trims })
   }
 
-  expect outcome.changes == @changes_since(before, listed: entries.map(entry => entry.handle))
+  expect outcome.changes == @expected_changes(before, listed: entries.map(entry => entry.handle))
 }
 
-fn World.changes_since(self, before: [Owner], listed: [Handle]) -> List<Resize> {
+// One change for each block whose size isn't what it was, with the listed blocks first.
+fn World.expected_changes(self, before: [Owner], listed: [Handle]) -> List<Resize> {
   changes = before.filter_map(was => {
     new_size = @owners[@position_of(was.handle)].size
     if new_size == was.size {
@@ -332,30 +333,46 @@ test "the same calls give the same offsets and sizes, whatever the id" (
   }
 }
 
+// A world that's given random calls. `scale` bounds the minimums, steps and values in them.
+type Crowd { world: World, rng: Rng, scale: Int }
+
+fn Crowd.new(scale: Int, capacity: Size, scan_limit: Size) -> Crowd {
+  Crowd { world: World.new(capacity, id: 1, scan_limit: scan_limit), rng: random.new(scale), scale }
+}
+
+fn Crowd.expect_rules_through<E>(edit self, calls: Size, make_call: fn(edit Crowd) fails E) {
+  for _ in 0..calls {
+    make_call(edit self)
+    @world.expect_rules()
+  }
+}
+
+fn Crowd.any_owner(edit self) -> Int { @rng.below(@world.owners.size) }
+
+fn Crowd.allocate_any(edit self) { @world.allocate(any_request(edit @rng, @scale)) }
+
+fn Crowd.free_any(edit self) { @world.free(@any_owner()) }
+
+// The mark may go up to `overshoot` bytes past the block's end.
+fn Crowd.mark_some(edit self, at: Int, overshoot: Int = 0) {
+  @world.mark(at, @rng.between(0, @world.owners[at].size + overshoot))
+}
+
+fn Crowd.change_any_terms(edit self) {
+  handles = @world.owners.map(owner => owner.handle) + @world.freed.last_items(1)
+  entries = List.filled_by(@rng.below(5), _ => NewTerms {
+    handle: handles[@rng.below(handles.size)],
+    request: any_dubious_request(edit @rng, @scale),
+  })
+
+  newcomer = if @rng.chance(0.4) { any_dubious_request(edit @rng, 2 * @scale) } else { none }
+  @world.change_terms(entries, newcomer)
+}
+
 fn any_request(edit rng: Rng, scale: Int) -> Request {
   minimum = rng.between(1, scale)
   step = rng.between(1, scale)
   Request { minimum, preferred: minimum + rng.below(6 * step), step, value: rng.below(scale) }
-}
-
-test "a crowded heap keeps the rules through a long run" {
-  scale = each(4, 40, 1000)
-  var rng = random.new(scale), world = World.new(scale * 60, id: 1, scan_limit: each(0, 30, 1000))
-  for _ in 0..1500 {
-    if world.owners.is_empty() or rng.chance(0.5) {
-      world.allocate(any_request(edit rng, scale))
-    } else if rng.chance(0.3) {
-      at = rng.below(world.owners.size)
-      world.mark(at, rng.between(0, world.owners[at].size + 1))
-    } else {
-      world.free(rng.below(world.owners.size))
-    }
-
-    world.expect_rules()
-  }
-
-  while not world.owners.is_empty() { world.free(rng.below(world.owners.size)) }
-  world.allocate(Request.fixed(world.capacity))
 }
 
 // Now and then, one or more of its numbers are out of range.
@@ -368,55 +385,63 @@ fn any_dubious_request(edit rng: Rng, scale: Int) -> Request {
   request
 }
 
+fn Crowd.come_or_go(edit self) {
+  if @world.owners.is_empty() or @rng.chance(0.5) {
+    @allocate_any()
+  } else if @rng.chance(0.3) {
+    @mark_some(@any_owner(), overshoot: 1)
+  } else {
+    @free_any()
+  }
+}
+
+test "a crowded heap keeps the rules through a long run" {
+  scale = each(4, 40, 1000)
+  var crowd = Crowd.new(scale, capacity: scale * 60, scan_limit: each(0, 30, 1000))
+  crowd.expect_rules_through(1500, Crowd.come_or_go)
+
+  while not crowd.world.owners.is_empty() { crowd.free_any() }
+  crowd.world.allocate(Request.fixed(crowd.world.capacity))
+}
+
+fn Crowd.often_change_terms(edit self) {
+  if @world.owners.is_empty() or @rng.chance(0.2) {
+    @allocate_any()
+  } else if @rng.chance(0.1) {
+    @mark_some(@any_owner())
+  } else if @rng.chance(0.25) {
+    @free_any()
+  } else {
+    @change_any_terms()
+  }
+}
+
 test "a crowded heap keeps the rules while its blocks' terms keep changing" {
   scale = each(4, 40, 1000)
-  var rng = random.new(scale), world = World.new(scale * 30, id: 1, scan_limit: each(0, 1000))
-  for _ in 0..2000 {
-    if world.owners.is_empty() or rng.chance(0.2) {
-      world.allocate(any_request(edit rng, scale))
-    } else if rng.chance(0.1) {
-      at = rng.below(world.owners.size)
-      world.mark(at, rng.between(0, world.owners[at].size))
-    } else if rng.chance(0.25) {
-      world.free(rng.below(world.owners.size))
-    } else {
-      handles = world.owners.map(owner => owner.handle) + world.freed.last_items(1)
-      entries = List.filled_by(rng.below(5), _ => NewTerms {
-        handle: handles[rng.below(handles.size)],
-        request: any_dubious_request(edit rng, scale),
-      })
+  var crowd = Crowd.new(scale, capacity: scale * 30, scan_limit: each(0, 1000))
+  crowd.expect_rules_through(2000, Crowd.often_change_terms)
+}
 
-      world.change_terms(
-        entries,
-        if rng.chance(0.4) { any_dubious_request(edit rng, 2 * scale) } else { none },
-      )
+fn Crowd.often_move_the_end(edit self) {
+  if @rng.chance(0.3) {
+    // Small moves change the last hole by less than a step, and with it what a trim there loses.
+    @world.resize(@rng.between(max(@world.capacity - @scale, 0), @world.capacity + @scale))
+  } else if @world.owners.is_empty() or @rng.chance(0.6) {
+    @allocate_any()
+  } else {
+    at = if @rng.chance(0.5) { @world.owners.size - 1 } else { @any_owner() }
+    handle = @world.owners[at].handle
+    match @rng.below(4) {
+      0 => @mark_some(at)
+      1 => @world.change_terms([NewTerms { handle, request: any_request(edit @rng, @scale) }])
+      else => @world.free(at)
     }
-
-    world.expect_rules()
   }
 }
 
 test "a crowded heap keeps the rules while its region's end keeps moving" {
-  scale = each(4, 40, 1000)
-  var rng = random.new(scale), world = World.new(0, id: 1, scan_limit: each(0, 1000))
-  for _ in 0..2000 {
-    if rng.chance(0.3) {
-      // Small moves change the last hole by less than a step, and with it what a trim there loses.
-      world.resize(rng.between(max(world.capacity - scale, 0), world.capacity + scale))
-    } else if world.owners.is_empty() or rng.chance(0.6) {
-      world.allocate(any_request(edit rng, scale))
-    } else {
-      at = if rng.chance(0.5) { world.owners.size - 1 } else { rng.below(world.owners.size) }
-      Owner { handle, size, .. } = world.owners[at]
-      match rng.below(4) {
-        0 => world.mark(at, rng.between(0, size))
-        1 => world.change_terms([NewTerms { handle, request: any_request(edit rng, scale) }])
-        else => world.free(at)
-      }
-    }
-
-    world.expect_rules()
-  }
+  var crowd = Crowd.new(each(4, 40, 1000), capacity: 0, scan_limit: each(0, 1000))
+  crowd.expect_rules_through(2000, Crowd.often_move_the_end)
 }
 
 test "a steady turnover of blocks needs no more bookkeeping" {
