@@ -77,6 +77,20 @@ test "the cheapest tail is trimmed for a newcomer, and grows back when it leaves
   expect heap.free(newcomer.handle) == [Resize { handle: cheap, old_size: 30, new_size: 50 }]
 }
 
+test "a block that was trimmed twice grows only once the newcomer right behind it leaves" {
+  var heap = ElasticHeap.new(1000, id: 1)
+  a = heap.allocate(terms(100, 1000, 100, 1)).handle
+  first = heap.allocate(Request.fixed(200))
+  expect first.offset == 800
+  expect first.changes == [Resize { handle: a, old_size: 1000, new_size: 800 }]
+  second = heap.allocate(Request.fixed(200))
+  expect second.offset == 600
+  expect second.changes == [Resize { handle: a, old_size: 800, new_size: 600 }]
+
+  expect heap.free(first.handle) == []
+  expect heap.free(second.handle) == [Resize { handle: a, old_size: 600, new_size: 1000 }]
+}
+
 test "the loss is counted over all the steps that a trim takes" {
   var heap = ElasticHeap.new(82, id: 1)
   fine = heap.allocate(terms(1, 41, 1, value: 1)).handle
@@ -91,6 +105,19 @@ test "a hole behind a tail makes it cheaper to trim" {
   last = heap.allocate(terms(10, 40, 10, value: 3)).handle
   changes = heap.allocate(Request.fixed(19)).changes
   expect changes == [Resize { handle: last, old_size: 40, new_size: 30 }]
+}
+
+test "a hole in front of a block doesn't add to its tail" {
+  var heap = ElasticHeap.new(1000, id: 1)
+  front = heap.allocate(Request.fixed(400))
+  b = heap.allocate(terms(100, 1000, 100, 1))
+  expect front.offset == 0 and (b.offset, b.size) == (400, 600)
+  expect heap.free(front.handle) == []
+
+  expect heap.allocate(Request.fixed(501)) fails NoRoom { minimum: 501 }
+  placed = heap.allocate(Request.fixed(500))
+  expect placed.offset == 500
+  expect placed.changes == [Resize { handle: b.handle, old_size: 600, new_size: 100 }]
 }
 
 test "nobody is trimmed while a hole fits the minimum, however little a tail is worth" {

@@ -157,6 +157,21 @@ test "a bad newcomer refuses the whole list" {
   expect_untouched(edit heap, a, b)
 }
 
+test "a bad newcomer doesn't change how a later tie between holes falls" {
+  var heap = ElasticHeap.new(250, id: 1)
+  blocks = List.filled_by(5, _ => heap.allocate(Request.fixed(50)).handle)
+  for at in [1, 3] { _ = heap.free(blocks[at]) }
+
+  // These terms would fill the hole at 50, if they were tried out before the newcomer was checked.
+  is_call_made = each(true, false)
+  if is_call_made {
+    entries = [give(blocks[0], Request.fixed(100))]
+    expect heap.change_terms(entries, Request.fixed(0)) fails :minimum_below_one
+  }
+
+  expect heap.allocate(Request.fixed(50)).offset == 50
+}
+
 test "a newcomer that has no room refuses the whole list" {
   var (heap, a, b) = two_elastic_blocks()
   expect heap.change_terms([give(a, terms(100, 300, 100, 1))], Request.fixed(301)) fails NoRoom {
@@ -164,6 +179,15 @@ test "a newcomer that has no room refuses the whole list" {
   }
 
   expect_untouched(edit heap, a, b)
+}
+
+test "a newcomer with an empty list can trim a block as far as the step that its mark ends in" {
+  var heap = ElasticHeap.new(1000, id: 1)
+  a = heap.allocate(terms(100, 1000, 100, 1)).handle
+  heap.mark_in_use(a, 650)
+  expect heap.change_terms([], Request.fixed(301)) fails NoRoom { minimum: 301 }
+  outcome = heap.change_terms([], Request.fixed(300))
+  expect outcome.newcomer?.offset == 700 and outcome.changes == [size_change(a, 1000, 700)]
 }
 
 test "a block that grows and is then trimmed is told only of the difference" {

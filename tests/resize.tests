@@ -81,6 +81,18 @@ test "nobody is trimmed for a smaller region, but new terms can make way for it"
   }
 }
 
+test "a block that grows into a freed block's room is in the way in its turn" {
+  var heap = ElasticHeap.new(1000, id: 1)
+  a = heap.allocate(terms(100, 900, 100, 1)).handle
+  placed = heap.allocate(Request.fixed(300))
+  expect placed.offset == 700
+  expect placed.changes == [Resize { handle: a, old_size: 900, new_size: 700 }]
+  expect heap.resize(700) fails BlockPastEnd { smallest_capacity: 1000 }
+
+  expect heap.free(placed.handle) == [Resize { handle: a, old_size: 700, new_size: 900 }]
+  expect heap.resize(700) fails BlockPastEnd { smallest_capacity: 900 }
+}
+
 test "added bytes are used before anybody is trimmed" {
   var heap = ElasticHeap.new(1000, id: 1)
   a = heap.allocate(terms(100, 700, 100, 1)).handle
@@ -92,6 +104,22 @@ test "added bytes are used before anybody is trimmed" {
   second = heap.allocate(Request.fixed(200))
   expect second.offset == 500
   expect second.changes == [Resize { handle: a, old_size: 700, new_size: 500 }]
+}
+
+test "added bytes that are too few for a newcomer still make the last block cheaper to trim" {
+  var heap = ElasticHeap.new(1000, id: 1)
+  a = heap.allocate(terms(100, 500, 100, 2))
+  b = heap.allocate(terms(100, 500, 100, 3))
+  expect (a.offset, b.offset) == (0, 500)
+
+  (is_resized, offset, trim) = each(
+    (false, 300, Resize { handle: a.handle, old_size: 500, new_size: 300 }),
+    (true, 900, Resize { handle: b.handle, old_size: 500, new_size: 400 }),
+  )
+
+  if is_resized { expect heap.resize(1050) == [] }
+  placed = heap.allocate(Request.fixed(150))
+  expect placed.offset == offset and placed.changes == [trim]
 }
 
 test "the last block grows by the whole steps that it wants, and its owner is told" {
