@@ -6,7 +6,7 @@ set -eu
 copy=$(mktemp -d)
 trap 'rm -rf "$copy"' EXIT
 
-reset_copy() { cp -R package.stet elastic.stet proved.stet internal proofs "$copy"; }
+reset_copy() { cp -R package.stet elastic.stet proved.stet internal parts proofs "$copy"; }
 verdict() { (cd "$copy" && stet prove 2>&1) | grep '^prove:' | tail -n 1; }
 stop() { echo "$1" >&2; exit 1; }
 
