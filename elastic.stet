@@ -71,7 +71,8 @@ pub type EntryFault =
   | minimum_over_room(room: Size)
   | size_under_mark(size: Size, mark: Size)
 
-// It's unique because a copy would hand out the same bytes again.
+// The blocks are in `ring`, and `holes` and `trims` are indexes that find room among them. It's
+// unique because a copy would hand out the same bytes again.
 pub unique type ElasticHeap {
   pub readonly capacity: Size,
   pub readonly id: Int,
@@ -79,10 +80,7 @@ pub unique type ElasticHeap {
   holes: Holes,
   trims: Trims,
 }
-  // Both indexes agree with the ring.
-  claim @ring.capacity == @capacity and @holes.capacity == @capacity
-  claim every slot: Int { @holes.size_of(slot) == @ring.hole_at(slot) }
-  claim @trims.follows(@ring.slots)
+  claim @ring.capacity == @capacity and is_indexed(@ring, @holes, @trims)
   claim every method { @id == old @id }
   // Once a block has been freed, its handle never names another.
   claim every method {
@@ -194,8 +192,8 @@ pub fn ElasticHeap.allocate(edit self, wanted: Request) -> Allocation fails BadR
 
   old_size = @ring.slots[host].block.size
   slot = @ring.insert_after(host, terms)
-  reindex(edit @holes, edit @trims, host, @ring.slots[host].block.hole)
-  reindex(edit @holes, edit @trims, slot, @ring.slots[slot].block.hole)
+  reindex(@ring, edit @holes, edit @trims, host)
+  reindex(@ring, edit @holes, edit @trims, slot)
   Slot { block, serial, .. } = @ring.slots[slot]
   prove block.size == terms.largest
       or every other: Int { (old self).ring.hole_at(other) < block.size + terms.step } by {
@@ -237,8 +235,8 @@ pub fn ElasticHeap.free(edit self, handle: Handle) -> List<Resize> fails Unknown
   heir = @ring.slots[handle.slot].previous
   old_size = @ring.slots[heir].block.size
   @ring.remove(handle.slot)
-  reindex(edit @holes, edit @trims, handle.slot, 0)
-  reindex(edit @holes, edit @trims, heir, @ring.slots[heir].block.hole)
+  unindex(edit @holes, edit @trims, handle.slot)
+  reindex(@ring, edit @holes, edit @trims, heir)
   @changes_since(heir, old_size)
 }
 
@@ -315,7 +313,7 @@ pub fn ElasticHeap.resize(edit self, capacity: Int) -> List<Resize>
   @capacity = capacity
   @ring.set_capacity(capacity)
   @holes.set_capacity(capacity)
-  reindex(edit @holes, edit @trims, last, @ring.slots[last].block.hole)
+  reindex(@ring, edit @holes, edit @trims, last)
   @changes_since(last, block.size)
 }
 
@@ -385,8 +383,25 @@ fn ElasticHeap.changes_since(self, slot: Size, old_size: Size) -> List<Resize> {
   [Resize { handle, old_size, new_size }]
 }
 
-// This has to follow every change to a block's size, hole or terms.
-inline fn reindex(edit holes: Holes, edit trims: Trims, slot: Size, hole: Size) {
-  holes.set(slot, hole)
+// Says that both indexes agree with the ring.
+spec fn is_indexed(ring: Ring, holes: Holes, trims: Trims) -> Bool {
+  holes.capacity == ring.capacity
+    and trims.follows(ring.slots)
+    and every slot: Int { holes.size_of(slot) == ring.hole_at(slot) }
+}
+
+// This has to follow every change to a block's size, hole or terms. It takes the heap's parts,
+// because a method could only be called once `is_indexed` held again.
+inline fn reindex(ring: Ring, edit holes: Holes, edit trims: Trims, slot: Size) {
+  proved require ring.is_linked(slot) and holes.capacity == ring.capacity
+
+  holes.set(slot, ring.slots[slot].block.hole)
+  trims.note_change(slot)
+}
+
+// The same for a freed block's slot, which has no hole. Having `reindex` test for that would slow
+// every other call.
+inline fn unindex(edit holes: Holes, edit trims: Trims, slot: Size) {
+  holes.set(slot, 0)
   trims.note_change(slot)
 }

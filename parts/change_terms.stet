@@ -165,6 +165,8 @@ fn originals_of(ring: Ring, drafts: [Draft]) -> List<Draft> {
   originals
 }
 
+// Puts each draft in its slot. It takes the heap's parts so that it can't see the id, which is how
+// `twins_change_terms_alike` in proved.stet knows that the id has no effect on the indexes.
 fn install(edit ring: Ring, edit holes: Holes, edit trims: Trims, drafts: [Draft]) {
   proved require can_install(ring, drafts) and is_indexed(ring, holes, trims)
   claim is_installed(ring, old ring, drafts, drafts.size) and is_indexed(ring, holes, trims)
@@ -173,7 +175,7 @@ fn install(edit ring: Ring, edit holes: Holes, edit trims: Trims, drafts: [Draft
     invariant is_installed(ring, old ring, drafts, done) and is_indexed(ring, holes, trims)
 
     ring.replace_block(draft.slot, draft.block)
-    reindex(edit holes, edit trims, draft.slot, draft.block.hole)
+    reindex(ring, edit holes, edit trims, draft.slot)
   }
 }
 

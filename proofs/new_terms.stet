@@ -39,13 +39,6 @@ spec fn is_installed(ring: Ring, before: Ring, drafts: [Draft], count: Int) -> B
     }
 }
 
-// The heap's own claims, for a function that's given its parts.
-spec fn is_indexed(ring: Ring, holes: Holes, trims: Trims) -> Bool {
-  holes.capacity == ring.capacity
-    and trims.follows(ring.slots)
-    and every slot: Int { holes.size_of(slot) == ring.hole_at(slot) }
-}
-
 // Says that `changes` has each of the first `count` originals once if its size differs, and no
 // more.
 spec fn ElasticHeap.lists_changes(self, changes: [Resize], originals: [Draft], count: Int) -> Bool {
