@@ -16,7 +16,7 @@ must only panic explicitly
 part parts/change_terms, parts/laws, parts/messages, parts/specs
 part proofs/elastic, proofs/new_terms
 
-import ./internal/block { Block, shrinking_costs_no_less, trim_loses_its_cost }
+import ./internal/block { Block, max_capacity, shrinking_costs_no_less, trim_loses_its_cost }
 import ./internal/holes { Holes }
 import ./internal/request { Terms }
 import ./internal/ring { Ring, Slot, out_of_serials }
@@ -303,7 +303,7 @@ pub fn ElasticHeap.resize(edit self, capacity: Int) -> List<Resize>
   claim if succeeds { @is_told_once(old self, result) }
   claim if succeeds and capacity <= old @capacity { result == [] }
 
-  if not 0 <= capacity <= Size.largest() { fail BadCapacity { capacity } }
+  if not 0 <= capacity <= max_capacity { fail BadCapacity { capacity } }
 
   proof last_block_decides_the_fit(self)
   last = @ring.last()

@@ -6,8 +6,8 @@ must only panic explicitly
 import ./request { Request, Terms }
 import ./tail { Tail, out_of_reach }
 
-// The largest Size, and so the largest region.
-const max_capacity = 1 << 56
+// The largest region, of 2^56 bytes.
+pub const max_capacity = Size.largest()
 
 // `hole` is the number of free bytes between the block's end and whatever comes next. The owner
 // has marked the first `in_use` bytes, and `floor` is the smallest size that would keep them.

@@ -11,6 +11,9 @@ part proofs/holes
 import bitset { BitSet }
 import ./pile { Pile }
 
+// The bin of the largest hole, 2^56. `bin_of` shifts it down to its top four bits, which make 8.
+const last_bin = (Size.largest().bit_width() - 4) * 8 + 8
+
 data Hole { size: Size, slot: Size }
 
 // Where a slot's hole is. No hole is empty, so bin 0 means that the slot has none.
@@ -22,7 +25,7 @@ pub type Holes {
   used_bins: BitSet,
   places: List<Place>,
 }
-  claim bin_of(@capacity) < @bins.size <= 433 and @bins[0].items.size == 0
+  claim bin_of(@capacity) < @bins.size <= last_bin + 1 and @bins[0].items.size == 0
   claim every bin: Int {
     @used_bins.has(bin) == (0 <= bin < @bins.size and @bins[bin].items.size > 0)
   }
@@ -42,7 +45,7 @@ pub spec fn Holes.size_of(self, slot: Int) -> Size {
 
 // Sizes below 16 have a bin each, and after that there are eight bins to each doubling.
 fn bin_of(size: Size) -> Size {
-  claim (result == 0) == (size == 0) and result <= 432
+  claim (result == 0) == (size == 0) and result <= last_bin
 
   shift = max(size.bit_width() - 4, 0)
   shift * 8 + (size >> shift)
@@ -56,7 +59,7 @@ pub fn Holes.new(capacity: Size) -> Holes {
   Holes { capacity, bins, used_bins: BitSet.new(), places: [] }
 }
 
-// Adds the bins that a larger region needs. A smaller one keeps them, since there are 433 at most.
+// Adds the bins that a larger region needs. A smaller one keeps them, since there are never many.
 pub fn Holes.set_capacity(edit self, capacity: Size) {
   @bins.grow_to(bin_of(capacity) + 1, Pile.new())
   @capacity = capacity

@@ -13,6 +13,12 @@ import bitset { BitSet }
 import ./pile { Pile }
 import ./tail { Tail, best_of_is_a_lower_bound, out_of_reach }
 
+// A node's depth is the number of bits in `at + 1`, which is a Size.
+const max_tree_depth = Size.largest().bit_width()
+
+// A search starts at the first tree for the room that's needed, which can be any positive Int.
+const max_need_bits = Int.max_value().bit_width()
+
 // A tree is a list, where the children of node `at` are `2 * at + 1` and the one after it.
 data Node { bound: Tail, tail: Tail, slot: Size }
 
@@ -62,7 +68,7 @@ pub fn Tails.new() -> Tails {
 // reach of n bits needs n trees.
 fn first_tree(reach: Int) -> Size {
   require reach >= 0
-  claim 1 <= result <= 2000
+  claim 1 <= result <= max_need_bits * (max_need_bits - 1) / 2 + 1
 
   bits = reach.bit_width()
   bits * (bits - 1) / 2 + 1
@@ -136,7 +142,7 @@ fn search(nodes: [Node], at: Size, need: Int, edit best: Choice) {
   }
 
   claim terminates
-  decreases 57 - (at + 1).bit_width()
+  decreases max_tree_depth - (at + 1).bit_width()
 
   if nodes[at].tail.loss(need) is some(loss) and loss < best.loss {
     best = Choice { slot: nodes[at].slot, loss }

@@ -69,6 +69,9 @@ pub fn ElasticHeap.change_terms(
   }
 
   drafts = @drafts_for(entries)
+
+  // `allocate` would refuse a bad newcomer too, but only after the drafts were installed. Undoing
+  // that can reorder the indexes, and so change how a later tie falls.
   if newcomer is some(wanted) { _ = Terms.of(wanted) }
 
   originals = originals_of(@ring, drafts)
