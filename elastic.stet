@@ -35,7 +35,8 @@ pub Handle is Equal
 // Where a block is in the region, and how many of its first bytes are marked in use.
 pub data Extent { offset: Size, size: Size, in_use: Size }
 
-// Tells a block's owner that its size has changed. Its offset hasn't.
+// Tells an owner that its block's size has changed. Its offset hasn't. This is about one block,
+// unlike `ElasticHeap.resize`, which moves the region's end.
 pub data Resize { handle: Handle, old_size: Size, new_size: Size }
 
 // A new block, and the trims that made room for it. Tell their owners before the block is used.
@@ -44,14 +45,21 @@ pub data Allocation { handle: Handle, offset: Size, size: Size, changes: List<Re
 // A live block, and a whole new request for it.
 pub data NewTerms { handle: Handle, request: Request }
 
+// A new block that came with a change of terms. Unlike an Allocation it has no changes of its own,
+// since the Outcome merges its trim with the listed blocks' changes.
 pub data Placement { handle: Handle, offset: Size, size: Size }
 
 // What a change of terms did. There's one change for each block whose size isn't what it was: the
 // listed blocks in the list's order, and then any other that was trimmed for the newcomer.
 pub data Outcome { newcomer: Placement?, changes: List<Resize> }
 
+// No hole fits a newcomer's `minimum`, and no trim could make one that does.
 pub data NoRoom { minimum: Int }
+
+// The handle has been freed, or is another heap's.
 pub data UnknownBlock {}
+
+// A mark of `bytes` is negative, or is more than the block's present `size`.
 pub data OutsideBlock { bytes: Int, size: Size }
 
 // No region can have the `capacity` that was asked for, whatever blocks there are.
@@ -200,7 +208,7 @@ pub fn ElasticHeap.allocate(edit self, wanted: Request) -> Allocation fails BadR
     if block.size != terms.largest { prove terms.allows(block.size + terms.step) }
   }
 
-  changes = @changes_since(host, old_size)
+  changes = @report_size_change(host, old_size)
   proof trim_loses_its_cost((old @ring).slots[host].block, @ring.slots[host].block, terms.minimum)
   proof if changes != [] {
     trim_keeps_the_most(old self, host, @ring.slots[host].block, terms.minimum)
@@ -237,7 +245,7 @@ pub fn ElasticHeap.free(edit self, handle: Handle) -> List<Resize> fails Unknown
   @ring.remove(handle.slot)
   unindex(edit @holes, edit @trims, handle.slot)
   reindex(@ring, edit @holes, edit @trims, heir)
-  @changes_since(heir, old_size)
+  @report_size_change(heir, old_size)
 }
 
 // Marks a block's first `bytes` bytes as in use, in place of any earlier mark, so that no trim
@@ -267,7 +275,8 @@ pub fn ElasticHeap.mark_in_use(edit self, handle: Handle, bytes: Int)
 }
 
 // Moves the region's end, and returns the growth of the last block, if that one can use the added
-// bytes. Only free bytes at the end can be given up, and nobody is trimmed for that.
+// bytes. Only free bytes at the end can be given up, and nobody is trimmed for that. A Resize in
+// the result is about a block, and not the region. To resize a block, use `change_terms`.
 pub fn ElasticHeap.resize(edit self, capacity: Int) -> List<Resize>
     fails BadCapacity | BlockPastEnd {
   claim terminates
@@ -314,7 +323,7 @@ pub fn ElasticHeap.resize(edit self, capacity: Int) -> List<Resize>
   @ring.set_capacity(capacity)
   @holes.set_capacity(capacity)
   reindex(@ring, edit @holes, edit @trims, last)
-  @changes_since(last, block.size)
+  @report_size_change(last, block.size)
 }
 
 // Returns where a block is now, or none if it has been freed or is another heap's.
@@ -373,7 +382,8 @@ fn ElasticHeap.hole_for(self, terms: Terms) -> Size? {
   @holes.fitting(terms.size_within(largest))
 }
 
-fn ElasticHeap.changes_since(self, slot: Size, old_size: Size) -> List<Resize> {
+// Returns the one change that a slot's owner has to be told, or no change if its size is as it was.
+fn ElasticHeap.report_size_change(self, slot: Size, old_size: Size) -> List<Resize> {
   proved require slot < @ring.slots.size
   proved require @ring.is_owned(slot) or @ring.slots[slot].block.size == old_size
 

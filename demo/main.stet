@@ -13,7 +13,7 @@ type Player { region: List<u8>, heap: ElasticHeap, buffers: Map<Handle, Buffer> 
 fn Player.open(edit self, name: Str, request: Request) -> Handle {
   placed = @heap.allocate(request)
   @buffers[placed.handle] = Buffer { name, offset: placed.offset, size: placed.size }
-  @resize(placed.changes)
+  @tell_owners(placed.changes)
   @draw("open {name}")
   placed.handle
 }
@@ -29,11 +29,11 @@ fn Player.fill(edit self, handle: Handle, bytes: Size) {
 fn Player.close(edit self, handle: Handle) {
   changes = @heap.free(handle)
   buffer = @buffers.swap_remove(handle) else panic("the heap has just accepted this handle")
-  @resize(changes)
+  @tell_owners(changes)
   @draw("close {buffer.name}")
 }
 
-fn Player.resize(edit self, changes: [Resize]) {
+fn Player.tell_owners(edit self, changes: [Resize]) {
   for change in changes {
     edit buffer = @buffers.get(change.handle) else panic("every block belongs to a buffer")
     buffer.size = change.new_size

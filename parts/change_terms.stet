@@ -78,7 +78,7 @@ pub fn ElasticHeap.change_terms(
   install(edit @ring, edit @holes, edit @trims, drafts)
   spec revised = self
   proof drafts_take_effect(revised, old self, entries, drafts)
-  wanted = newcomer else return Outcome { newcomer: none, changes: @changes_from(originals) }
+  wanted = newcomer else return Outcome { newcomer: none, changes: @changes_to_listed(originals) }
 
   // Only the indexes can say quickly whether there's room, and they need the new terms for that.
   placed = @allocate(wanted) catch refusal {
@@ -86,7 +86,7 @@ pub fn ElasticHeap.change_terms(
     fail refusal
   }
 
-  var changes = @changes_from(originals)
+  var changes = @changes_to_listed(originals)
   proof listed_blocks_are_told(self, old self, entries, originals, changes)
   if placed.changes is [trim] and entries.all(entry => entry.handle != trim.handle) {
     changes.push(trim)
@@ -182,7 +182,8 @@ fn install(edit ring: Ring, edit holes: Holes, edit trims: Trims, drafts: [Draft
   }
 }
 
-fn ElasticHeap.changes_from(self, originals: [Draft]) -> List<Resize> {
+// Returns a change for each listed block whose size isn't its original's, in the list's order.
+fn ElasticHeap.changes_to_listed(self, originals: [Draft]) -> List<Resize> {
   proved require every original in originals { @ring.is_owned(original.slot) }
   proved require are_distinct(originals)
   claim @lists_changes(result, originals, originals.size)
@@ -191,7 +192,7 @@ fn ElasticHeap.changes_from(self, originals: [Draft]) -> List<Resize> {
   for done, original in originals {
     invariant @lists_changes(changes, originals, done)
 
-    changes.append(@changes_since(original.slot, original.block.size))
+    changes.append(@report_size_change(original.slot, original.block.size))
   }
 
   changes
