@@ -1,17 +1,15 @@
-// Laws about several blocks, calls or heaps. They use only what a program that imports the package
-// can see, apart from the name of its one panic. This file has no `pub module` line, so it's only
-// here for its proofs.
+// Laws about several blocks, calls or heaps, grouped by subject. This file has no `pub module`
+// line, so it's only here for its proofs.
+//
+// The laws are stated in what an importer can see, apart from `out_of_serials`, which names the
+// heap's one panic. Only the proof of `twins_change_terms_alike` needs a lemma about private code.
 
 import ./elastic {
   Allocation, ElasticHeap, Handle, NewTerms, Outcome, Request, Resize, twins_draft_alike,
 }
 import ./internal/ring { out_of_serials }
 
-pub proof fn no_byte_is_in_two_blocks(heap: ElasticHeap, a: Handle, b: Handle) {
-  claim if a != b and heap.get(a) is some(first) and heap.get(b) is some(second) {
-    first.offset + first.size <= second.offset or second.offset + second.size <= first.offset
-  }
-}
+// ---- Any call
 
 pub type Call =
   | allocate(Request)
@@ -34,13 +32,12 @@ pub fn no_number_stops_my_program(edit heap: ElasticHeap, call: Call) {
   }
 }
 
-// Whatever my budget is, either the region has just that size afterward, or nothing has changed.
-pub fn a_budget_is_met_or_changes_nothing(edit heap: ElasticHeap, budget: Int) -> Bool {
-  claim never panics
-  claim if result { heap.capacity == budget } else { identical(heap, old heap) }
+// ---- Blocks
 
-  _ = heap.resize(budget) catch _ { return false }
-  true
+pub proof fn no_byte_is_in_two_blocks(heap: ElasticHeap, a: Handle, b: Handle) {
+  claim if a != b and heap.get(a) is some(first) and heap.get(b) is some(second) {
+    first.offset + first.size <= second.offset or second.offset + second.size <= first.offset
+  }
 }
 
 // Whatever other owners do, and whether or not it's refused, my handle names my block. It's where
@@ -73,6 +70,8 @@ spec fn is_intact(heap: ElasticHeap, before: ElasticHeap, mine: Handle) -> Bool 
       and now.size >= max(request.minimum, was.in_use)
   }
 }
+
+// ---- Changes of terms
 
 // Whatever terms I ask for, and whether or not they're refused, my block is where it was, with all
 // the bytes that I marked. Its size is one that its latest terms allow.
@@ -114,6 +113,17 @@ pub fn a_newcomer_follows_the_new_terms(
   )
 }
 
+// ---- Resizing the region
+
+// Whatever my budget is, either the region has just that size afterward, or nothing has changed.
+pub fn a_budget_is_met_or_changes_nothing(edit heap: ElasticHeap, budget: Int) -> Bool {
+  claim never panics
+  claim if result { heap.capacity == budget } else { identical(heap, old heap) }
+
+  _ = heap.resize(budget) catch _ { return false }
+  true
+}
+
 // Whether or not a resize is refused, every byte that I had is still mine, and still in the region.
 pub fn a_resize_hands_back_no_byte_of_mine(edit heap: ElasticHeap, mine: Handle, capacity: Int) {
   claim every byte: Size {
@@ -124,6 +134,8 @@ pub fn a_resize_hands_back_no_byte_of_mine(edit heap: ElasticHeap, mine: Handle,
 
   _ = heap.resize(capacity) catch _ { return }
 }
+
+// ---- Handles
 
 // A handle that has been freed can't reach the block that later has its slot or its bytes.
 pub fn a_freed_handle_stays_dead(edit heap: ElasticHeap, gone: Handle, calls: [Call]) {
@@ -206,8 +218,23 @@ pub fn a_foreign_handle_refuses_its_list(
   false
 }
 
+// ---- Twins
+//
 // The id has no effect on any offset, size or trim. Heaps that differ only in their ids start as
 // twins, and twins that are given the same call answer it alike and stay twins.
+
+// Says that the heaps are twins, and that each handle is its own heap's for the same block.
+spec fn are_twins(a: ElasticHeap, in_a: Handle, b: ElasticHeap, in_b: Handle) -> Bool {
+  a.is_twin_of(b) and in_a == in_b.in_twin(a.id) and in_b == in_a.in_twin(b.id)
+}
+
+spec fn are_alike(a: ElasticHeap, from_a: [Resize], b: ElasticHeap, from_b: [Resize]) -> Bool {
+  from_a.size == from_b.size and every at, change in from_a {
+    are_twins(a, change.handle, b, from_b[at].handle)
+      and (change.old_size, change.new_size) == (from_b[at].old_size, from_b[at].new_size)
+  }
+}
+
 pub proof fn new_heaps_are_twins(capacity: Size, id: Int, other_id: Int) {
   claim ElasticHeap.new(capacity, id).is_twin_of(ElasticHeap.new(capacity, other_id))
 }
@@ -287,6 +314,8 @@ pub fn twins_change_terms_alike(
 
   claim result and a.is_twin_of(b)
 
+  // The two lists have different handles, so it takes a lemma to show that they make the same
+  // drafts. Drafts are private to the heap, so that's proved there.
   proof twins_draft_alike(a, for_a, b, for_b)
   from_a: Outcome? = a.change_terms(for_a, newcomer) catch _ { none }
   from_b: Outcome? = b.change_terms(for_b, newcomer) catch _ { none }
@@ -314,16 +343,4 @@ pub fn twins_resize_alike(
       from_b is none
     }
   )
-}
-
-// Says that the heaps are twins, and that each handle is its own heap's for the same block.
-spec fn are_twins(a: ElasticHeap, in_a: Handle, b: ElasticHeap, in_b: Handle) -> Bool {
-  a.is_twin_of(b) and in_a == in_b.in_twin(a.id) and in_b == in_a.in_twin(b.id)
-}
-
-spec fn are_alike(a: ElasticHeap, from_a: [Resize], b: ElasticHeap, from_b: [Resize]) -> Bool {
-  from_a.size == from_b.size and every at, change in from_a {
-    are_twins(a, change.handle, b, from_b[at].handle)
-      and (change.old_size, change.new_size) == (from_b[at].old_size, from_b[at].new_size)
-  }
 }

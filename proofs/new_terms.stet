@@ -100,7 +100,8 @@ proof fn listed_blocks_are_told(
   }
 }
 
-// Drafts have no ids in them, so twins that are given the same list make the same ones.
+// Drafts have no ids in them, so twins that are given the same list make the same ones. This is
+// public so that `twins_change_terms_alike` in proved.stet can call it.
 pub proof fn twins_draft_alike(
   a: ElasticHeap,
   for_a: [NewTerms],
