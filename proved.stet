@@ -18,18 +18,31 @@ pub type Call =
   | change_terms(List<NewTerms>, Request?)
   | resize(Int)
 
+// Makes a call, which may be refused, and returns the number of new blocks that it gave its caller.
+fn make_call(edit heap: ElasticHeap, call: Call) -> Int {
+  match call {
+    :allocate(request) => {
+      _ = heap.allocate(request) catch _ { return 0 }
+      return 1
+    }
+    :free(handle) => _ = heap.free(handle) catch _ { return 0 }
+    :mark_in_use(handle, bytes) => heap.mark_in_use(handle, bytes) catch _ { return 0 }
+    :change_terms(entries, newcomer) => {
+      outcome = heap.change_terms(entries, newcomer) catch _ { return 0 }
+      if outcome.newcomer is not none { return 1 }
+    }
+    :resize(capacity) => _ = heap.resize(capacity) catch _ { return 0 }
+  }
+
+  0
+}
+
 // No number that I give to a heap stops my program, in any call. A call's own `never panics` can't
 // say that, since a number that doesn't fit a parameter's type panics in the caller.
 pub fn no_number_stops_my_program(edit heap: ElasticHeap, call: Call) {
   claim never panics except [out_of_serials, "deep recursion"]
 
-  match call {
-    :allocate(request) => _ = heap.allocate(request) catch _ { return }
-    :free(handle) => _ = heap.free(handle) catch _ { return }
-    :mark_in_use(handle, bytes) => heap.mark_in_use(handle, bytes) catch _ { return }
-    :change_terms(entries, newcomer) => _ = heap.change_terms(entries, newcomer) catch _ { return }
-    :resize(capacity) => _ = heap.resize(capacity) catch _ { return }
-  }
+  _ = make_call(edit heap, call)
 }
 
 // ---- Blocks
@@ -46,19 +59,15 @@ pub fn others_cannot_harm_my_block(edit heap: ElasticHeap, mine: Handle, calls: 
   claim is_intact(heap, old heap, mine)
 
   for call in calls {
-    match call {
-      :allocate(request) => _ = heap.allocate(request) catch _ { continue }
-      :free(handle) => if handle != mine {
-        _ = heap.free(handle) catch _ { continue }
-      }
-      :mark_in_use(handle, bytes) => if handle != mine {
-        heap.mark_in_use(handle, bytes) catch _ { continue }
-      }
-      :change_terms(entries, newcomer) => if entries.all(entry => entry.handle != mine) {
-        _ = heap.change_terms(entries, newcomer) catch _ { continue }
-      }
-      :resize(capacity) => _ = heap.resize(capacity) catch _ { continue }
-    }
+    if not call.names(mine) { _ = make_call(edit heap, call) }
+  }
+}
+
+fn Call.names(self, mine: Handle) -> Bool {
+  match self {
+    :free(handle) | :mark_in_use(handle, _) => handle == mine
+    :change_terms(entries, _) => entries.any(entry => entry.handle == mine)
+    :allocate(_) | :resize(_) => false
   }
 }
 
@@ -145,15 +154,7 @@ pub fn a_freed_handle_stays_dead(edit heap: ElasticHeap, gone: Handle, calls: [C
   for call in calls {
     invariant heap.has_expired(gone)
 
-    match call {
-      :allocate(request) => _ = heap.allocate(request) catch _ { continue }
-      :free(handle) => _ = heap.free(handle) catch _ { continue }
-      :mark_in_use(handle, bytes) => heap.mark_in_use(handle, bytes) catch _ { continue }
-      :change_terms(entries, newcomer) => _ = heap.change_terms(entries, newcomer) catch _ {
-        continue
-      }
-      :resize(capacity) => _ = heap.resize(capacity) catch _ { continue }
-    }
+    _ = make_call(edit heap, call)
   }
 }
 
@@ -166,19 +167,7 @@ pub fn no_heap_runs_out_of_handles_early(capacity: Size, id: Int, next_call: fn(
   while blocks < Int.max_value() {
     invariant heap.handles_left() == Int.max_value() - blocks
 
-    match next_call() {
-      :allocate(request) => {
-        _ = heap.allocate(request) catch _ { continue }
-        blocks += 1
-      }
-      :free(handle) => _ = heap.free(handle) catch _ { continue }
-      :mark_in_use(handle, bytes) => heap.mark_in_use(handle, bytes) catch _ { continue }
-      :change_terms(entries, newcomer) => {
-        outcome = heap.change_terms(entries, newcomer) catch _ { continue }
-        if outcome.newcomer is not none { blocks += 1 }
-      }
-      :resize(budget) => _ = heap.resize(budget) catch _ { continue }
-    }
+    blocks += make_call(edit heap, next_call())
   }
 }
 
