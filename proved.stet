@@ -308,6 +308,9 @@ pub fn twins_change_terms_alike(
   proof twins_draft_alike(a, for_a, b, for_b)
   from_a: Outcome? = a.change_terms(for_a, newcomer) catch _ { none }
   from_b: Outcome? = b.change_terms(for_b, newcomer) catch _ { none }
+
+  // Without this step, the proof needs the longer search of `--thorough`.
+  prove a.is_twin_of(b) by { cases newcomer is none }
   proof_only(
     (from_a is none) == (from_b is none)
       and from_a?.newcomer?.offset == from_b?.newcomer?.offset
