@@ -1,11 +1,20 @@
 # elastic
 
-An allocator for buffers that can use more memory and can survive on less. Each request gives a minimum, a preferred size, a step and what each extra step is worth. When no hole fits a newcomer's minimum, the heap trims the tail that loses the least value. When room comes free behind a block, the block grows into it. An owner can change those terms later, and keep what its block holds.
+This Stet package is an allocator for buffers that can use more memory and can survive on less, such as a video player's read-ahead, subtitles and thumbnails. Each request gives a minimum, a preferred size, a step and what each extra step is worth. When no hole fits a newcomer's minimum, the heap trims the tail that loses the least value. When room comes free behind a block, the block grows into it. An owner can change those terms later, and keep what its block holds.
 
 The heap hands out offsets into a region that you own, such as a list of bytes or a GPU buffer. It never sees the contents, so it can't move or copy them. The region's end can move, so a heap can follow a budget.
 
-## Using it
-Add the package with `stet add PATH/TO/THIS/FOLDER media/elastic`, and then:
+It's proved that blocks never move or overlap, that none falls below its minimum or loses a byte that its owner has marked in use, and that every change of size is reported. It's also proved that a trim happens only when no hole fits, and loses the least value. Alignment, how tightly a newcomer fits its hole, the heap's own memory use and the failures' messages are only tested, and speed is only measured. [What's proved](#whats-proved) has the full lists.
+
+## Getting started
+You need `stet` on your PATH. In an empty folder, make a program and add this package to it, where `PATH/TO/ELASTIC` is the folder that has this README:
+
+```sh
+stet new . tool empty
+stet add PATH/TO/ELASTIC media/elastic
+```
+
+Replace src/main.stet with this program, in which the thumbnails make room for subtitles:
 
 ```stet
 import media/elastic { ElasticHeap, Request }
@@ -22,15 +31,23 @@ fn main() {
   // The region is full. Pass each change on to the owner of `change.handle`.
   subtitles = heap.allocate(Request.fixed(80))
   for change in subtitles.changes {
-    Console.print("trimmed from {change.old_size} to {change.new_size}")  // 400 to 300
+    Console.print("trimmed from {change.old_size} to {change.new_size}")
   }
 
   for change in heap.free(subtitles.handle) {
-    Console.print("grown from {change.old_size} to {change.new_size}")  // 300 to 400
+    Console.print("grown from {change.old_size} to {change.new_size}")
   }
 }
 ```
 
+Run it with `stet run`, and it prints:
+
+```text
+trimmed from 400 to 300
+grown from 300 to 400
+```
+
+## The calls
 | Call | What it does | Fails with |
 |-|-|-|
 | `ElasticHeap.new(capacity, id)` | Makes a heap for a region of that many bytes, from 0 to 2^56. Any other capacity panics. The id is any Int. You can read them back as `heap.capacity` and `heap.id`. | |
@@ -43,13 +60,14 @@ fn main() {
 | `request_of(handle)` | Returns the block's present terms as a Request, with the preferred size rounded down, or none if it's been freed or is another heap's. | |
 | `has(handle)` | Says whether the block is still allocated in this heap. | |
 
-- A minimum and a step are at least 1, and a value is at least 0.
+- A minimum and a step are at least 1, and a value is at least 0. A preferred size that falls between two steps is rounded down.
+- Each change is a `Resize`, which has one block's `handle`, `old_size` and `new_size`. The call `resize` is about the whole region.
 - If every minimum and step is a multiple of some alignment, then so is every offset.
 - Bytes that a block gains hold whatever was there before.
 - A heap treats a handle from a heap with another id as it treats a freed one. Their handles are never equal, so one Map can have both heaps' handles as its keys.
 - **Give each heap an id of its own, also when it replaces another.** Heaps with the same id can't be told apart, so one's handle may name, free, mark or change the terms of a block in the other.
 
-demo/main.stet is a video player with real bytes, which draws its region after each event. Build it with `stet build demo/main.stet -o tmp/demo`.
+demo/main.stet is a video player with real bytes, which draws its region after each event. Run `stet run demo/main.stet` in this package's folder, and among its lines you'll see these:
 
 ```text
 RRRRRRRRRRRRRRrrrrrrrrrrrrrrtttttttttttttttttttt  fill Read-ahead
@@ -100,9 +118,9 @@ fn main() {
 ```
 
 - A listed block keeps its handle, offset and mark. Its *room* is its size plus the free bytes right behind it, and it takes the largest size that its new terms allow there. Nobody is trimmed for it.
-- The newcomer is placed as if it were allocated right after that, so it may trim any block, listed or not.
+- The newcomer is placed as if it were allocated right after that, so it may trim any block, listed or not. A listed block grows first, so it can take a hole that the newcomer would have had.
 - There's one change for each block whose size differs from before the call. Listed blocks come first, in the list's order.
-- One fault refuses the whole call. A `BadEntry` has the `position` of the first bad entry, counting from 0, and as its `reason` the first of these that applies:
+- One fault refuses the whole call, and the newcomer is looked at only if every entry is good. A `BadEntry` has the `position` of the first bad entry, counting from 0, and as its `reason` the first of these that applies:
 
 | Reason | Meaning |
 |-|-|
@@ -170,7 +188,7 @@ fn main() {
 
 - **A budget below 0 or above 2^56** is refused with a `BadCapacity`, whose `capacity` is the number that you gave, and nothing changes. That comes first if a block is in the way too. If you haven't checked your first budget, make a heap of 0 and resize it, since `new` would panic.
 - **To grow,** get the memory first, and then resize. The added bytes join any free bytes at the end. If the last block wants more steps, it takes them at once, so pass the changes on. To keep the bytes for a newcomer, first lower that block's preferred size.
-- **To shrink,** resize first, and then hand back only what's past `heap.capacity`. Only free bytes at the end can be given up, and nobody is trimmed. If a block has a byte beyond the new end, nothing changes, and `BlockPastEnd` gives the `smallest_capacity` that would be accepted just now.
+- **To shrink,** resize first, and then hand back only what's past `heap.capacity`. Only free bytes at the end can be given up, and nobody is trimmed. If a block has a byte beyond the new end, marked or not, nothing changes, and `BlockPastEnd` gives the `smallest_capacity` that would be accepted just now.
 - **To go lower than that,** use `get` to find your blocks that end past the budget, and free them or give them smaller terms. The block before a freed one may grow into its room, and so be in the way in its turn. Lower its preferred size too.
 
 ## Speed
@@ -204,7 +222,7 @@ None of these figures is a limit, and the same trim may also have to look at eve
 The heap's records are outside the region. They usually take 150 to 400 bytes for each block, and at most 1,000 for each plus 100 KB. That goes by the most blocks that it has had at once, since a freed block's record is kept for the next. While `change_terms` runs, it also needs about 200 bytes for each entry.
 
 ## What's proved
-These hold for every heap, of any size, after any calls. The claims are on the calls in elastic.stet, in terms of what `get` returns, so your own proofs can use them. proved.stet has the laws about several blocks, calls or heaps.
+These hold for every heap, of any size, after any calls. The claims are on the calls in elastic.stet and parts/change_terms.stet, in terms of what `get` returns. Your own proofs can use them, along with the spec functions in parts/specs.stet and the laws in parts/laws.stet. proved.stet has the laws about several blocks, calls or heaps.
 
 **Your block**
 - It's inside the region, and shares no byte with another.
