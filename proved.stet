@@ -310,7 +310,7 @@ pub fn twins_change_terms_alike(
   from_b: Outcome? = b.change_terms(for_b, newcomer) catch _ { none }
 
   // Without this step, the proof needs the longer search of `--thorough`.
-  prove a.is_twin_of(b) by { cases newcomer is none }
+  prove a.is_twin_of(b)
   proof_only(
     (from_a is none) == (from_b is none)
       and from_a?.newcomer?.offset == from_b?.newcomer?.offset

@@ -45,7 +45,6 @@ proof fn place_is_behind_one_block(heap: ElasticHeap, start: Size, size: Int) {
 
   next = heap.ring.slots[host].next
   if start + size > heap.ring.slots[host].block.limit() {
-    prove heap.ring.is_owned(next)
     prove heap.is_in_the_way(heap.handle_at(next), start, size)
   }
 }
